@@ -1,0 +1,24 @@
+// The steps that the scenes share. A scene runs the real server on a simulated network, disk and
+// clock.
+import json
+import server/scenarios { TestClient, anonymous, as_user }
+import ./fixtures { three_stations }
+import ./main
+
+pub fn with_server(scene: fn()) { scenarios.run(main.main, scene) }
+
+pub fn sign_up(name: Str) -> TestClient {
+  as_user(name).with_login(anonymous().post("/join", "name={name}&password={name}+password", :form))
+}
+
+pub fn log_in(name: Str) -> TestClient {
+  as_user(name)
+    .with_login(anonymous().post("/login", "name={name}&password={name}+password", :form))
+}
+
+// Returns the path of a new run with the stations a, b and c.
+pub fn create_run(operator: TestClient) -> Text {
+  created = operator.post("/runs", json.encode(three_stations("{operator.name}'s line")))
+  expect created.status() == 201
+  "/runs/{created.text_at("id")}"
+}

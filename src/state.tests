@@ -1,0 +1,38 @@
+// These tests break each rule in `State.rules` on purpose. The routes never do, so nothing else
+// would notice if a rule were weakened or removed.
+import ./fixtures { three_stations }
+
+fn new_run() -> Run { Run { plan: three_stations() } }
+
+// Returns whether the rules let `user_id` make this edit, when Ann has one run, whose id is "0".
+fn is_allowed(user_id: Str, make_edit: fn(edit State)) -> Bool {
+  var before = State {}
+  before.runs.put("0", Private("ann", new_run()))
+  var after = copy before, tx = saved_state.fake_tx(user_id, Moment.epoch())
+  make_edit(edit after)
+  saved_state.run_rules(before, after, edit tx)
+  tx.broken_rule is none
+}
+
+fn add_run(edit state: State, owner: Str, number: Int) {
+  state.runs.put("{number}", Private(owner, new_run()))
+}
+
+test "an operator can change only their own runs" {
+  expect is_allowed("ann", state => state.runs.remove("0"))
+  expect not is_allowed("bo", state => state.runs.remove("0"))
+  expect not is_allowed("bo", state => add_run(edit state, "bo", 0))
+  expect not is_allowed("bo", state => add_run(edit state, "ann", 1))
+}
+
+test "an operator has at most 10,000 runs" {
+  expect is_allowed("ann", state => for i in 1..10_000 { add_run(edit state, "ann", i) })
+  expect not is_allowed("ann", state => for i in 1..10_001 { add_run(edit state, "ann", i) })
+}
+
+test "a removed operator's runs are deleted, and nobody else's are" {
+  var state = State {}, tx = saved_state.fake_tx("ann", Moment.epoch())
+  for number, owner in ["ann", "bo"] { add_run(edit state, owner, number) }
+  state.remove_member(edit tx, "ann")
+  expect state.runs.all().keys() == ["1"]
+}
