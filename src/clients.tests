@@ -5,7 +5,10 @@ import server/scenarios { TestClient, anonymous, as_user }
 import ./fixtures { three_stations }
 import ./main
 
-pub fn with_server(scene: fn()) { scenarios.run(main.main, scene) }
+pub fn with_server(scene: fn()) {
+  settings = ["CONTROL_ROOM_NAME=control", "CONTROL_ROOM_PASSWORD=control password"]
+  scenarios.run(main.main, settings: settings, scene)
+}
 
 pub fn sign_up(name: Str) -> TestClient {
   as_user(name).with_login(anonymous().post("/join", "name={name}&password={name}+password", :form))

@@ -7,10 +7,15 @@ import server/auth
 import server/config
 import server/http
 import server/members
+import server/private_rows
 import server/saved_state
+import ./access
 import ./accounts
 import ./runs
 import ./state { database }
+
+// A stored run can only be read through these two functions, whose claims say for whom.
+claim never uses private_rows.read_as except [access.read_run, access.own_run]
 
 fn add_routes(edit router: http.Router<Text>) {
   accounts.add_routes(edit router)
@@ -31,6 +36,13 @@ fn main() {
   // Check the settings first, since opening the data may upgrade it, and that can't be undone.
   http_config.validate(host)
   with saved_state.Store = database.open() {
+    members.add_admin_from_env(
+      "CONTROL_ROOM_NAME",
+      "CONTROL_ROOM_PASSWORD",
+      database,
+      role: access.control_room_role,
+    )
+
     cores.each(config.core_count(port), _ => {
       http.serve(
         host,

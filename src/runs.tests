@@ -1,5 +1,6 @@
-import server/scenarios { anonymous, kill, start, stored_rows }
-import ./clients { create_run, sign_up, with_server }
+import tasks
+import server/scenarios { anonymous, kill, start }
+import ./clients { create_run, log_in, sign_up, with_server }
 import ./fixtures { three_stations }
 
 with scenarios
@@ -11,7 +12,7 @@ test "a run is saved once for each idempotency key, and survives a crash" {
 
     kill()
     start([])
-    expect stored_rows("runs").size == 1
+    expect ann.get("/runs").int_at("runs.size") == 1
   })
 }
 
@@ -22,5 +23,41 @@ test "a run needs an operator and a sound plan" {
 
     refused = sign_up("ann").post("/runs", plan.replace("2000", "1000"))
     expect refused.status() == 400 and refused.contains("can't share a name or a distance")
+  })
+}
+
+test "runs are listed newest first, a page at a time" {
+  with_server(() => {
+    ann = sign_up("ann")
+    runs = List.filled_by(3, _ => create_run(ann))
+    first = ann.get("/runs?limit=2")
+    second = ann.get("/runs?limit=2&from={first.text_at("next")}")
+    ids = [first.text_at("runs.0.id"), first.text_at("runs.1.id"), second.text_at("runs.0.id")]
+    expect ids.map(id => "/runs/{id}") == runs.reversed()
+    expect second.json_at("next") == "null"
+  })
+}
+
+test "the control room sees every run and changes none, and an operator sees only their own" {
+  with_server(() => {
+    (ann, bo, control) = (sign_up("ann"), sign_up("bo"), log_in("control"))
+    (anns, _) = (create_run(ann), create_run(bo))
+    expect control.get("/runs").int_at("runs.size") == 2
+    expect control.get(anns).json_at("plan") == json.encode(three_stations("ann's line"))
+    expect control.delete(anns).status() == 404
+
+    expect bo.get("/runs").int_at("runs.size") == 1
+    expect bo.get(anns).status() == 404 and bo.delete(anns).status() == 404
+    expect ann.get(anns).status() == 200
+  })
+}
+
+test "when two requests delete the same run, only one succeeds" {
+  with_server(() => {
+    ann = sign_up("ann")
+    run = create_run(ann)
+    statuses = simulate(only: [], () => tasks.map_index(2, _ => ann.delete(run).status()))
+    expect statuses.has(204) and statuses.has(404)
+    expect ann.get(run).status() == 404
   })
 }

@@ -1,0 +1,37 @@
+// Who may do what. An operator sees and changes their own runs. The control room sees every run.
+// Other modules look inside a stored run only through these functions.
+import error
+import server/http
+import server/private_rows { Private }
+import server/saved_state { Tx }
+import ./state { Run, State }
+
+pub const control_room_role = 1
+
+// Who is reading.
+pub check Viewer { id: Text, is_control_room: Bool }
+
+pub fn viewer_for(caller: http.SignedIn<Text>) -> Viewer {
+  claim result.id == caller.id and result.is_control_room == (caller.role >= control_room_role)
+
+  Viewer { id: caller.id, is_control_room: caller.role >= control_room_role }
+}
+
+// The one operator whose runs the viewer's lists are narrowed to, or none for all of them.
+pub fn Viewer.only_operator(self) -> Text? {
+  if @is_control_room { none } else { @id }
+}
+
+// Returns none if the viewer may not see this run.
+pub fn read_run(viewer: Viewer, stored: Private<Run>) -> Run? {
+  claim (result is not none) == (viewer.is_control_room or stored.owner == viewer.id)
+
+  stored.read(private_rows.read_as(if viewer.is_control_room { stored.owner } else { viewer.id }))
+}
+
+// Returns a run that this change may edit. Any other gets 404, as if it didn't exist.
+pub fn own_run(state: State, tx: Tx, id: Str) -> Run {
+  claim if succeeds { state.runs.row(id)?.owner == tx.user_id }
+
+  error.found(error.found(state.runs.get(id)).read(private_rows.read_as(tx.user_id)))
+}

@@ -1,0 +1,22 @@
+// Runs as clients see them. These types are apart from the stored ones, so that a new stored field
+// isn't sent by accident.
+import json { Json }
+import server/private_rows { Private }
+import ./access { Viewer }
+import ./plan { Plan }
+import ./state { Run }
+
+// A run as it is in a list.
+pub data RunSummary is Json { id: Text, operator: Text, title: Text }
+
+pub data RunView is Json { id: Text, operator: Text, plan: Plan }
+
+// Returns none if the viewer may not see the run.
+pub fn summary(viewer: Viewer, id: Str, stored: Private<Run>) -> RunSummary? {
+  run = try access.read_run(viewer, stored)
+  RunSummary { id, operator: stored.owner, title: run.plan.title }
+}
+
+pub fn view(id: Str, operator: Str, run: Run) -> RunView {
+  RunView { id, operator, plan: run.plan }
+}
