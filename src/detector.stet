@@ -1,0 +1,94 @@
+// Finds the steps in one station's differential pressure.
+import ./plan { SampleCount, Threshold }
+
+pub type Millibars = Int where -20_000_000 <= it <= 20_000_000
+
+pub data Sample { at: Moment, differential: Millibars }
+
+pub data Detector { window: SampleCount, hold: SampleCount, threshold: Threshold }
+
+spec fn total(samples: [Sample], from: Int, count: Int) -> Int {
+  samples[from..from + count].sum(sample => sample.differential)
+}
+
+// Whether the mean of the window that starts at `at`, and each of the `hold` samples from `at` on,
+// is at least the threshold above the mean of the window before. Both sides are multiplied by the
+// window's size, so that nothing is rounded.
+pub spec fn Detector.is_raised(self, samples: [Sample], at: Int) -> Bool {
+  if at < @window or at + max(@window, @hold) > samples.size { return false }
+  level = total(samples, at - @window, @window) + @threshold * @window
+  total(samples, at, @window) >= level
+    and every i in at..at + @hold { samples[i].differential * @window >= level }
+}
+
+// A large rise stays above its moving baseline for several samples. Only the first is a step, or a
+// rise that came too early for the pig could be accepted a few samples later.
+pub spec fn Detector.is_step(self, samples: [Sample], at: Int) -> Bool {
+  @is_raised(samples, at) and not @is_raised(samples, at - 1)
+}
+
+// Returns the positions of the steps, in order.
+pub fn Detector.find_steps(self, samples: [Sample]) -> List<Size> {
+  claim every at in result { @is_step(samples, at) }
+  claim every at in 0..samples.size {
+    if @is_step(samples, at) { result.has(at) }
+  }
+
+  claim every j in 0..result.size {
+    every i in 0..j { result[i] < result[j] }
+  }
+
+  totals = running_totals(samples)
+  var steps = List<Size>(), was_raised = false
+  for at in 0..samples.size {
+    invariant was_raised == @is_raised(samples, at - 1)
+    invariant every step in steps { step < at and @is_step(samples, step) }
+    invariant every i in 0..at {
+      if @is_step(samples, i) { steps.has(i) }
+    }
+
+    is_raised = @test_sample(samples, totals, at)
+    if is_raised and not was_raised { steps.push(at) }
+    was_raised = is_raised
+  }
+
+  steps
+}
+
+spec fn are_running_totals(totals: [Int], samples: [Sample]) -> Bool {
+  totals.size == samples.size + 1
+    and every i in 0..totals.size { totals[i] == total(samples, 0, i) }
+}
+
+// With these, a window's sum is one subtraction, however long the window is.
+fn running_totals(samples: [Sample]) -> List<Int> {
+  claim are_running_totals(result, samples)
+
+  var totals: List<Int> = [0]
+  for at, sample in samples {
+    invariant are_running_totals(totals, samples[..at])
+
+    totals.push(totals[at] + sample.differential)
+  }
+
+  totals
+}
+
+fn Detector.test_sample(self, samples: [Sample], totals: [Int], at: Size) -> Bool {
+  proved require are_running_totals(totals, samples)
+  claim result == @is_raised(samples, at)
+
+  if at < @window or at + max(@window, @hold) > samples.size { return false }
+  level = totals[at] - totals[at - @window] + @threshold * @window
+  totals[at + @window] - totals[at] >= level
+    and samples[at..at + @hold].all(sample => sample.differential * @window >= level)
+}
+
+// The harm: a difference that's under the threshold is never rounded up into a step. It reaches the
+// threshold even when both means are first cut to whole millibars.
+pub proof fn step_reaches_threshold(detector: Detector, samples: [Sample], at: Int) {
+  require detector.is_step(samples, at)
+  claim total(samples, at, detector.window).floor_div(detector.window)
+      - total(samples, at - detector.window, detector.window).floor_div(detector.window)
+    >= detector.threshold
+}

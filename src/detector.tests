@@ -1,0 +1,35 @@
+fn steps(levels: [Millibars], window: SampleCount = 3, hold: SampleCount = 2) -> List<Size> {
+  samples = levels.map(differential => Sample { at: Moment.epoch(), differential })
+  Detector { window, hold, threshold: 100 }.find_steps(samples)
+}
+
+test "a step is reported once, at its first raised sample" {
+  expect steps([0, 0, 0, 0, 900, 900, 900, 900, 900, 900]) == [4]
+  expect steps([-500, -500, -500, -300, -300, -300]) == [3]
+  expect steps([0, 0, 0, 200, 200, 200, 0, 0, 0, 200, 200, 200]) == [3, 9]
+}
+
+test "a rise of exactly the threshold is a step, and a third of a millibar less isn't" {
+  expect steps([0, 0, 0, 100, 100, 100]) == [3]
+  expect steps([0, 0, 0, 100, 100, 99]) == []
+  expect steps([1, 0, 0, 100, 100, 100]) == []
+}
+
+test "a spike that doesn't hold isn't a step, however far it lifts the mean" {
+  expect steps([0, 0, 0, 9000, 0, 0, 0]) == []
+  expect steps([0, 0, 0, 9000, 0, 0, 0], hold: 1) == [3]
+  expect steps([0, 0, 0, 200, 200, 200, 200, 0], hold: 5) == []
+  expect steps([0, 0, 0, 200, 200, 200, 200, 200], hold: 5) == [3]
+}
+
+test "a fall, a slow drift and a flat log have no step" {
+  expect steps([500, 500, 500, 0, 0, 0]) == []
+  expect steps([0, 30, 60, 90, 120, 150, 180, 210, 240]) == []
+  expect steps([7, 7, 7, 7, 7, 7]) == []
+}
+
+test "a step needs a whole window on each side" {
+  expect steps([]) == []
+  expect steps([0, 0, 120, 120, 120, 120]) == []
+  expect steps([0, 0, 0, 900, 900]) == []
+}
