@@ -1,0 +1,49 @@
+const header = "time,upstream_mbar,downstream_mbar\n"
+
+fn problem_in(log: [u8]) -> Text {
+  _ = parse(log) catch BadLog { problem } { return problem }
+  "none"
+}
+
+test "a sample's differential is upstream less downstream" {
+  log = "{header}1970-01-01T00:00:01Z,500,450\n1970-01-01T01:00:01.5+01:00,400,450\n"
+  expect parse(log) == [
+    Sample { at: Moment.from_ms(1000), differential: 50 },
+    Sample { at: Moment.from_ms(1500), differential: -50 },
+  ]
+}
+
+test "columns are found by name, in a file as a spreadsheet saves it" {
+  log = "\u{feff}downstream_mbar,note,time,upstream_mbar\r\n1,\"a, b\",1970-01-01T00:00:00Z,8"
+  expect parse(log) == [Sample { at: Moment.epoch(), differential: 7 }]
+}
+
+test "a log may have no samples, but it needs its header" {
+  expect parse(header) == []
+  expect problem_in("") == "it has no column named time"
+  expect problem_in("time,upstream_mbar\n") == "it has no column named downstream_mbar"
+  expect problem_in([0xff, 0xfe]) == "it isn't UTF-8 text"
+}
+
+test "time has to go forward" {
+  second = each("2027-01-07T06:00:00Z", "2027-01-07T05:59:59Z", "2027-01-07T06:30:00+01:00")
+  expect problem_in("{header}2027-01-07T06:00:00Z,1,1\n{second},1,1\n")
+    == "the time isn't after the one before, on line 3"
+}
+
+test "a bad row is refused with its line" {
+  row = each(
+    "yesterday,1,1",
+    "2027-01-07T06:00:00,1,1",
+    "2027-01-07T06:00:00Z,1.5,1",
+    "2027-01-07T06:00:00Z,,1",
+    "2027-01-07T06:00:00Z,1,10000001",
+    "2027-01-07T06:00:00Z,1",
+  )
+
+  expect problem_in("{header}{row}\n").ends_with(", on line 2")
+}
+
+test "any bytes after the header are read or refused, without a panic" (rest: List<u8>) {
+  _ = problem_in(concat([header, rest]))
+}
