@@ -3,6 +3,7 @@
 import cores
 import settings
 import system
+import server/attachments
 import server/auth
 import server/config
 import server/http
@@ -11,15 +12,20 @@ import server/private_rows
 import server/saved_state
 import ./access
 import ./accounts
+import ./logs
 import ./runs
 import ./state { database }
 
 // A stored run can only be read through these two functions, whose claims say for whom.
 claim never uses private_rows.read_as except [access.read_run, access.own_run]
 
+// Room for years of runs.
+const log_quota = attachments.Options { max_bytes_per_owner: 64 << 30 }
+
 fn add_routes(edit router: http.Router<Text>) {
   accounts.add_routes(edit router)
   runs.add_routes(edit router)
+  logs.add_routes(edit router)
   router.health("/healthz", () => true)
 }
 
@@ -35,7 +41,7 @@ fn main() {
 
   // Check the settings first, since opening the data may upgrade it, and that can't be undone.
   http_config.validate(host)
-  with saved_state.Store = database.open() {
+  with saved_state.Store = database.open(saved_state.Options { files: log_quota }) {
     members.add_admin_from_env(
       "CONTROL_ROOM_NAME",
       "CONTROL_ROOM_PASSWORD",

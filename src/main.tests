@@ -11,7 +11,7 @@ with scenarios
 
 fn set_up_operator(name: Str) -> Customer {
   (operator, spare) = (sign_up(name), log_in(name))
-  _ = create_run(operator)
+  _ = operator.put("{create_run(operator)}/logs/a", "{name}'s log", :text)
   Customer {
     people: [operator],
     staff: [log_in("control")],

@@ -1,10 +1,15 @@
 // The stored data, and the rules that every change to it follows.
+import server/attachments
 import server/private_rows { Private }
 import server/saved_state { Tx }
 import server/store
-import ./plan { Plan }
+import ./plan { Plan, StationName }
 
-pub data Run { plan: Plan }
+pub data Run { plan: Plan, logs: Map<StationName, attachments.File> = Map() }
+
+pub fn Run.missing_logs(self) -> List<StationName> {
+  @plan.stations.map(station => station.name).filter(name => not @logs.has(name))
+}
 
 pub data RunIndexes { operator: store.Index<Text> }
 
@@ -31,6 +36,7 @@ pub fn State.remove_member(edit self, edit tx: Tx, _member_id: Str) {
 
 pub State is saved_state.Stored {
   keeps_members = true
+  keeps_files = true
 
   fn rules(before: State, after: State, edit tx: Tx) {
     State { runs } = after  // A new table won't compile until it's listed here.

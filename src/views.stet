@@ -3,13 +3,13 @@
 import json { Json }
 import server/private_rows { Private }
 import ./access { Viewer }
-import ./plan { Plan }
+import ./plan { Plan, StationName }
 import ./state { Run }
 
 // A run as it is in a list.
 pub data RunSummary is Json { id: Text, operator: Text, title: Text }
 
-pub data RunView is Json { id: Text, operator: Text, plan: Plan }
+pub data RunView is Json { id: Text, operator: Text, plan: Plan, missing_logs: List<StationName> }
 
 // Returns none if the viewer may not see the run.
 pub fn summary(viewer: Viewer, id: Str, stored: Private<Run>) -> RunSummary? {
@@ -18,5 +18,5 @@ pub fn summary(viewer: Viewer, id: Str, stored: Private<Run>) -> RunSummary? {
 }
 
 pub fn view(id: Str, operator: Str, run: Run) -> RunView {
-  RunView { id, operator, plan: run.plan }
+  RunView { id, operator, plan: run.plan, missing_logs: run.missing_logs() }
 }
