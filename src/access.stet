@@ -35,3 +35,13 @@ pub fn own_run(state: State, tx: Tx, id: Str) -> Run {
 
   error.found(error.found(state.runs.get(id)).read(private_rows.read_as(tx.user_id)))
 }
+
+// Like `own_run`, but gives 409 for a run that's queued or finished.
+pub fn own_open_run(state: State, tx: Tx, id: Str) -> Run {
+  run = own_run(state, tx, id)
+  if not run.is_open() {
+    fail error.conflict("The run has been started.", code: "started")
+  }
+
+  run
+}

@@ -2,7 +2,7 @@
 // clock.
 import json
 import server/scenarios { TestClient, anonymous, as_user }
-import ./fixtures { three_stations }
+import ./fixtures { log_with_step, three_stations }
 import ./main
 
 pub fn with_server(scene: fn()) {
@@ -24,4 +24,14 @@ pub fn create_run(operator: TestClient) -> Text {
   created = operator.post("/runs", json.encode(three_stations("{operator.name}'s line")))
   expect created.status() == 201
   "/runs/{created.text_at("id")}"
+}
+
+// Returns the path of a run that can be started. Its stations have steps at these seconds.
+pub fn prepare_run(operator: TestClient, steps: [Int] = [100, 600, 900]) -> Text {
+  run = create_run(operator)
+  for i, name in ["a", "b", "c"] {
+    expect operator.put("{run}/logs/{name}", log_with_step(steps[i]), :text).status() == 204
+  }
+
+  run
 }

@@ -23,7 +23,7 @@ pub fn add_routes(edit router: http.Router<Text>) {
 
 // Returns the run, if this change may give that station a log.
 fn run_taking_log(state: State, tx: Tx, id: Str, station: Str) -> Run {
-  run = access.own_run(state, tx, id)
+  run = access.own_open_run(state, tx, id)
   if not run.plan.stations.any(each => each.name == station) { fail error.not_found() }
   run
 }

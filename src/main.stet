@@ -16,8 +16,8 @@ import ./logs
 import ./runs
 import ./state { database }
 
-// A stored run can only be read through these two functions, whose claims say for whom.
-claim never uses private_rows.read_as except [access.read_run, access.own_run]
+// A stored run can only be read through access.stet, whose claims say for whom, and by the rules.
+claim never uses private_rows.read_as except [access.read_run, access.own_run, state.State.rules]
 
 // Room for years of runs.
 const log_quota = attachments.Options { max_bytes_per_owner: 64 << 30 }

@@ -4,7 +4,7 @@ import server/access_test { Customer }
 import server/request_search
 import server/scenarios { anonymous, day, wait }
 import server/two_worlds
-import ./clients { create_run, log_in, sign_up, with_server }
+import ./clients { create_run, log_in, prepare_run, sign_up, with_server }
 import ./fixtures { three_stations }
 
 with scenarios
@@ -12,6 +12,8 @@ with scenarios
 fn set_up_operator(name: Str) -> Customer {
   (operator, spare) = (sign_up(name), log_in(name))
   _ = operator.put("{create_run(operator)}/logs/a", "{name}'s log", :text)
+  _ = prepare_run(operator)
+  _ = operator.post("{prepare_run(operator)}/start", "")
   Customer {
     people: [operator],
     staff: [log_in("control")],

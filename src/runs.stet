@@ -1,4 +1,4 @@
-// The routes that create, show and delete runs.
+// The routes that create, show, start and delete runs.
 import error
 import json { Json }
 import server/http { Created, Reply, Request, Response, SignedIn }
@@ -13,6 +13,7 @@ pub fn add_routes(edit router: http.Router<Text>) {
   router.write("POST /runs", create)
   router.read("GET /runs", list)
   router.read("GET /runs/:id", show)
+  router.write("POST /runs/:id/start", start_run)
   router.write("DELETE /runs/:id", delete)
 }
 
@@ -53,6 +54,18 @@ fn show(caller: SignedIn<Text>, request: Request, id: Str) -> RunView {
   database.read(request, state => {
     stored = error.found(state.runs.get(id))
     views.view(id, stored.owner, error.found(access.read_run(access.viewer_for(caller), stored)))
+  })
+}
+
+fn start_run(caller: SignedIn<Text>, request: Request, id: Str) -> Response {
+  database.write(request, caller, (state, tx) => {
+    run = access.own_open_run(state, tx, id)
+    if not run.missing_logs().is_empty() {
+      fail error.conflict("Each station needs a log.", code: "missing_logs")
+    }
+
+    state.set_status(edit tx, id, run, :queued)
+    http.empty(202)
   })
 }
 

@@ -1,7 +1,7 @@
 import tasks
 import server/scenarios { anonymous, kill, start }
-import ./clients { create_run, log_in, sign_up, with_server }
-import ./fixtures { three_stations }
+import ./clients { create_run, log_in, prepare_run, sign_up, with_server }
+import ./fixtures { log_with_step, three_stations }
 
 with scenarios
 
@@ -59,5 +59,40 @@ test "when two requests delete the same run, only one succeeds" {
     statuses = simulate(only: [], () => tasks.map_index(2, _ => ann.delete(run).status()))
     expect statuses.has(204) and statuses.has(404)
     expect ann.get(run).status() == 404
+  })
+}
+
+test "a run can't start until each station has a log" {
+  with_server(() => {
+    ann = sign_up("ann")
+    run = create_run(ann)
+    for name in ["a", "b", "c"] {
+      expect ann.post("{run}/start", "").text_at("error") == "missing_logs"
+      expect ann.get(run).text_at("status") == "draft"
+      _ = ann.put("{run}/logs/{name}", log_with_step(100), :text)
+    }
+
+    expect log_in("control").post("{run}/start", "").status() == 404
+    expect ann.post("{run}/start", "").status() == 202
+  })
+}
+
+test "of two starts only one succeeds, and an upload that races them is either in time or refused" {
+  with_server(() => {
+    ann = sign_up("ann")
+    run = prepare_run(ann)
+    statuses = simulate(only: [], () => tasks.map_index(3, i => {
+      if i == 0 {
+        return ann.put("{run}/logs/c", log_with_step(1000), :text).status()
+      }
+
+      ann.post("{run}/start", "").status()
+    }))
+
+    expect statuses[1..].sorted() == [202, 409]
+    expect statuses[0] is 204 | 409
+    expect ann.get("{run}/logs/c").body
+      == log_with_step(if statuses[0] == 204 { 1000 } else { 900 })
+    expect ann.put("{run}/logs/c", "", :text).text_at("error") == "started"
   })
 }

@@ -4,8 +4,21 @@ import server/private_rows { Private }
 import server/saved_state { Tx }
 import server/store
 import ./plan { Plan, StationName }
+import ./track { Track }
 
-pub data Run { plan: Plan, logs: Map<StationName, attachments.File> = Map() }
+// A run stays queued while it's being replayed, so a restart has nothing to undo.
+pub type Status = draft | queued | finished(Track) | failed(problem: Text)
+
+pub data Run {
+  plan: Plan,
+  logs: Map<StationName, attachments.File> = Map(),
+  status: Status = :draft,
+  // A new id is made each time the status changes. Ids rise, so these put the changes in order.
+  status_id: Text = "",
+} where if status is :finished(track) { track.bounds == plan.speed_m_per_s }
+
+// Whether its logs may be changed, and it may be started.
+pub fn Run.is_open(self) -> Bool { @status is :draft | :failed(_) }
 
 pub fn Run.missing_logs(self) -> List<StationName> {
   @plan.stations.map(station => station.name).filter(name => not @logs.has(name))
@@ -28,6 +41,20 @@ pub const database = saved_state.Database<State>.new()
 
 const max_runs_per_operator = 10_000
 
+fn may_become(was: Run, now: Run) -> Bool {
+  match was.status {
+    :draft | :failed(_) => now.status is not :finished(_)
+    :queued => now.plan == was.plan and now.logs == was.logs
+    :finished(_) => now == was
+  }
+}
+
+// Gives one of the runs of this change's operator a new status.
+pub fn State.set_status(edit self, edit tx: Tx, id: Str, take run: Run, take status: Status) {
+  status_id = tx.new_id()
+  @runs.put(id, Private(tx.user_id, Run { ..run, status, status_id }))
+}
+
 // Deletes the runs of an operator who has left. The library calls it as that operator.
 pub fn State.remove_member(edit self, edit tx: Tx, _member_id: Str) {
   State { runs: _ } = self  // A new table won't compile until it's listed here.
@@ -44,6 +71,15 @@ pub State is saved_state.Stored {
     only_own_runs = runs.all_old_rows(before.runs, run => run.owner == tx.user_id)
       and runs.all_new_values(before.runs, run => run.owner, owner => owner == tx.user_id)
     tx.guard_rule("an operator can change only their own runs", only_own_runs)
+
+    in_order = runs.all_changes(before.runs, (_, old_row, new_row) => {
+      was = old_row else return true
+      now = new_row else return true
+      reader = private_rows.read_as(was.owner)
+      may_become(was.read(reader) else return false, now.read(reader) else return false)
+    })
+
+    tx.guard_rule("a started run keeps its inputs, and a report never changes", in_order)
 
     tx.guard_rule(
       "an operator has at most 10,000 runs",

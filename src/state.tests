@@ -25,6 +25,37 @@ test "an operator can change only their own runs" {
   expect not is_allowed("bo", state => add_run(edit state, "ann", 1))
 }
 
+// Returns whether the rules let Ann turn one run into the other.
+fn may_change(was: Run, now: Run) -> Bool {
+  var before = State {}, after = State {}, tx = saved_state.fake_tx("ann", Moment.epoch())
+  before.runs.put("0", Private("ann", was))
+  after = copy before
+  after.runs.put("0", Private("ann", now))
+  saved_state.run_rules(before, after, edit tx)
+  tx.broken_rule is none
+}
+
+fn run_that_is(status: Status) -> Run { Run { ..new_run(), status } }
+
+fn finished_with(steps: [Moment]) -> Run {
+  run_that_is(:finished(track.follow(three_stations(), _ => steps)))
+}
+
+test "a queued run keeps its plan and its logs" {
+  queued = run_that_is(:queued)
+  logs = Map.of_pairs<StationName, attachments.File>([("a", attachments.fake_file("log"))])
+  expect may_change(new_run(), Run { ..queued, logs })
+  expect not may_change(queued, Run { ..queued, logs })
+  expect not may_change(queued, Run { ..queued, plan: three_stations("another line") })
+}
+
+test "only a queued run gets a report, which then never changes" {
+  finished = finished_with([])
+  expect may_change(run_that_is(:queued), finished)
+  expect not may_change(run_that_is(each(:draft, :failed("why"))), finished)
+  expect not may_change(finished, each(finished_with([Moment.epoch()]), run_that_is(:queued)))
+}
+
 test "an operator has at most 10,000 runs" {
   expect is_allowed("ann", state => for i in 1..10_000 { add_run(edit state, "ann", i) })
   expect not is_allowed("ann", state => for i in 1..10_001 { add_run(edit state, "ann", i) })
