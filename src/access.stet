@@ -3,7 +3,7 @@
 import error
 import server/http
 import server/private_rows { Private }
-import server/saved_state { Tx }
+import server/saved_state { Operator, Tx }
 import ./state { Run, State }
 
 pub const control_room_role = 1
@@ -27,6 +27,12 @@ pub fn read_run(viewer: Viewer, stored: Private<Run>) -> Run? {
   claim (result is not none) == (viewer.is_control_room or stored.owner == viewer.id)
 
   stored.read(private_rows.read_as(if viewer.is_control_room { stored.owner } else { viewer.id }))
+}
+
+// A worker replays anyone's run. The store gives its `Operator` to background tasks, and never to
+// a route. It's the server itself, and has nothing to do with a pipeline's operator.
+pub fn run_for_worker(_server: Operator, stored: Private<Run>) -> Run? {
+  stored.read(private_rows.read_as(stored.owner))
 }
 
 // Returns a run that this change may edit. Any other gets 404, as if it didn't exist.

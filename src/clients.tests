@@ -1,7 +1,7 @@
 // The steps that the scenes share. A scene runs the real server on a simulated network, disk and
 // clock.
 import json
-import server/scenarios { TestClient, anonymous, as_user }
+import server/scenarios { Reply, TestClient, anonymous, as_user, becomes_true }
 import ./fixtures { log_with_step, three_stations }
 import ./main
 
@@ -34,4 +34,15 @@ pub fn prepare_run(operator: TestClient, steps: [Int] = [100, 600, 900]) -> Text
   }
 
   run
+}
+
+// Waits for a run's job to end, and returns the run.
+pub fn replayed(operator: TestClient, run: Str) -> Reply {
+  expect becomes_true(1m, () => operator.get(run).text_at("status") != "queued")
+  operator.get(run)
+}
+
+pub fn replay_run(operator: TestClient, run: Str) -> Reply {
+  expect operator.post("{run}/start", "").status() == 202
+  replayed(operator, run)
 }

@@ -15,9 +15,15 @@ import ./accounts
 import ./logs
 import ./runs
 import ./state { database }
+import ./workers
 
 // A stored run can only be read through access.stet, whose claims say for whom, and by the rules.
-claim never uses private_rows.read_as except [access.read_run, access.own_run, state.State.rules]
+claim never uses private_rows.read_as except [
+  access.read_run,
+  access.own_run,
+  access.run_for_worker,
+  state.State.rules,
+]
 
 // Room for years of runs.
 const log_quota = attachments.Options { max_bytes_per_owner: 64 << 30 }
@@ -26,6 +32,7 @@ fn add_routes(edit router: http.Router<Text>) {
   accounts.add_routes(edit router)
   runs.add_routes(edit router)
   logs.add_routes(edit router)
+  workers.add_tasks(edit router)
   router.health("/healthz", () => true)
 }
 
@@ -41,7 +48,8 @@ fn main() {
 
   // Check the settings first, since opening the data may upgrade it, and that can't be undone.
   http_config.validate(host)
-  with saved_state.Store = database.open(saved_state.Options { files: log_quota }) {
+  with saved_state.Store = database.open(saved_state.Options { files: log_quota }),
+      workers.Replays = workers.new_queue() {
     members.add_admin_from_env(
       "CONTROL_ROOM_NAME",
       "CONTROL_ROOM_PASSWORD",

@@ -24,10 +24,17 @@ pub fn Run.missing_logs(self) -> List<StationName> {
   @plan.stations.map(station => station.name).filter(name => not @logs.has(name))
 }
 
-pub data RunIndexes { operator: store.Index<Text> }
+pub data RunIndexes {
+  operator: store.Index<Text>,
+  queued: store.Index<Text>,  // by status_id
+}
 
 pub RunIndexes is store.Indexes<Text, Private<Run>> {
-  fn add_keys(edit self, _id: Text, stored: Private<Run>) { @operator.add(stored.owner) }
+  fn add_keys(edit self, _id: Text, stored: Private<Run>) {
+    @operator.add(stored.owner)
+    run = stored.read_for_index(@queued)
+    if run.status is :queued { @queued.add(run.status_id) }
+  }
 }
 
 // A run's owner is the operator who made it.

@@ -3,8 +3,9 @@
 import json { Json }
 import server/private_rows { Private }
 import ./access { Viewer }
-import ./plan { Plan, StationName }
+import ./plan { MetresPerSecond, Plan, StationName }
 import ./state { Run, Status }
+import ./track { Passage, Segment, Track, Unseen }
 
 // A run as it is in a list.
 pub data RunSummary is Json { id: Text, operator: Text, title: Text, status: Text }
@@ -15,6 +16,30 @@ pub data RunView is Json {
   status: Text,
   plan: Plan,
   missing_logs: List<StationName>,
+  report: Report?,  // once it has finished
+  problem: Text?,   // if it has failed
+}
+
+data Report { passages: List<PassageView>, segments: List<SegmentView>, unseen: List<UnseenView> }
+data PassageView { station: Text, distance_m: Int, at: Moment }
+data SegmentView { from: Text, to: Text, speed_m_per_s: MetresPerSecond }
+data UnseenView { station: Text, distance_m: Int, steps_rejected: Int }
+
+fn report_of(track: Track) -> Report {
+  Report {
+    passages: track.passages.map((Passage { station, distance_m, at }) => PassageView {
+      station,
+      distance_m,
+      at,
+    }),
+    segments: track.segments()
+      .map((Segment { from, to, speed }) => SegmentView { from, to, speed_m_per_s: speed }),
+    unseen: track.unseen.map((Unseen { station, distance_m, steps_rejected }) => UnseenView {
+      station,
+      distance_m,
+      steps_rejected,
+    }),
+  }
 }
 
 table status_name(status: Status) -> Str {
@@ -37,5 +62,7 @@ pub fn view(id: Str, operator: Str, run: Run) -> RunView {
     status: status_name(run.status),
     plan: run.plan,
     missing_logs: run.missing_logs(),
+    report: if run.status is :finished(track) { report_of(track) } else { none },
+    problem: if run.status is :failed(problem) { problem } else { none },
   }
 }

@@ -1,0 +1,94 @@
+// Shares the workers between operators.
+//
+// The store says which runs are queued, and the work queue only decides whose turn it is. One task
+// feeds the one to the other. It begins from the oldest queued run, so a restart loses none.
+import runtime
+import system
+import tasks
+import server/http
+import server/rules
+import server/saved_state { Operator }
+import server/work_queue
+import ./access
+import ./pressure_log { BadLog }
+import ./replay
+import ./state { database, Run, State, Status }
+
+// One start of a run. If the run's status has changed since, the job has nothing to do.
+pub data Job { run_id: Text, owner: Text, status_id: Text }
+
+pub locked port Replays = work_queue.Queue<Job, ()>
+
+// A job is far smaller than its run's row, which the operator's quota already limits. A limit here
+// would let one backlog keep other operators' runs out of the queue.
+pub fn new_queue() -> work_queue.Queue<Job, ()> { work_queue.new(system.no_limit) }
+
+const worker_count = 4
+
+pub fn add_tasks(edit router: http.Router<Text>) {
+  router.background(feed_queue)
+  database.background(edit router, server => {
+    tasks.each_index(worker_count, _ => work_queue.worker(Replays, job => work(server, job)))
+  })
+}
+
+fn feed_queue() {
+  var last_fed = "", tenants = Map<Text, Int>()
+  while not tasks.is_canceled() {
+    news = database.watch(state => not jobs_after(state, last_fed).is_empty())
+    _ = news.key.wait_until(() => news.is_due())
+    for job in jobs_after(database.state(), last_fed) {
+      // The queue takes turns between tenants, which are numbers from 1 up.
+      next_tenant = tenants.size + 1
+      runtime.set_tenant(tenants.get_or_insert(job.owner, next_tenant))
+      work_queue.add(Replays, job)
+      last_fed = job.status_id
+    }
+  }
+}
+
+fn jobs_after(state: State, status_id: Str) -> List<Job> {
+  state.runs.all_by(it => it.queued).after(status_id).limit(100).map(row => {
+    Job {
+      run_id: row.key(),
+      owner: row.read(stored => copy stored.owner),
+      status_id: row.walk_key(),
+    }
+  })
+}
+
+fn work(server: Operator, job: Job) {
+  run = waiting_run(database.state(), server, job) else return
+  status = status_after_replay(job, run)
+  if tasks.is_canceled() { return }  // The server is stopping, and its next start will replay this.
+
+  save(server, job, status) catch e {
+    // The disk may be full. The job goes to the back of its operator's line.
+    Log.line("couldn't save the result of run {job.run_id}: {e}")
+    _ = tasks.sleep(5s)
+    work_queue.add(Replays, job)
+  }
+}
+
+// Returns none if the run has been deleted, or this start of it has already been dealt with.
+fn waiting_run(state: State, server: Operator, job: Job) -> Run? {
+  run = try access.run_for_worker(server, try state.runs.get(job.run_id))
+  if run.status_id == job.status_id { run } else { none }
+}
+
+// However the replay ends, even in a panic, the run doesn't stay queued.
+fn status_after_replay(job: Job, run: Run) -> Status {
+  :finished(tasks.isolated(() => replay.replay(run))) catch e {
+    if e is BadLog { problem } { return :failed(problem) }
+    Log.line("couldn't replay run {job.run_id}: {e}")
+    :failed("The server couldn't replay this run. Start it again.")
+  }
+}
+
+fn save(server: Operator, job: Job, status: Status) {
+  database.change(rules.no_caller(), (state, tx) => {
+    run = waiting_run(state, server, job) else return
+    tx.act_for(server, job.owner)
+    state.set_status(edit tx, job.run_id, run, status)
+  })
+}
