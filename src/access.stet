@@ -4,7 +4,7 @@ import error
 import server/http
 import server/private_rows { Private }
 import server/saved_state { Operator, Tx }
-import ./state { Run, State }
+import ./state { control_room_audience, Run, State }
 
 pub const control_room_role = 1
 
@@ -21,6 +21,9 @@ pub fn viewer_for(caller: http.SignedIn<Text>) -> Viewer {
 pub fn Viewer.only_operator(self) -> Text? {
   if @is_control_room { none } else { @id }
 }
+
+// Whose feed of ended runs the viewer watches.
+pub fn Viewer.audience(self) -> Text { @only_operator() else control_room_audience }
 
 // Returns none if the viewer may not see this run.
 pub fn read_run(viewer: Viewer, stored: Private<Run>) -> Run? {

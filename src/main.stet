@@ -12,6 +12,7 @@ import server/private_rows
 import server/saved_state
 import ./access
 import ./accounts
+import ./events
 import ./logs
 import ./runs
 import ./state { database }
@@ -32,6 +33,7 @@ fn add_routes(edit router: http.Router<Text>) {
   accounts.add_routes(edit router)
   runs.add_routes(edit router)
   logs.add_routes(edit router)
+  events.add_routes(edit router)
   workers.add_tasks(edit router)
   router.health("/healthz", () => true)
 }

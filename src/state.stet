@@ -26,14 +26,25 @@ pub fn Run.missing_logs(self) -> List<StationName> {
 
 pub data RunIndexes {
   operator: store.Index<Text>,
-  queued: store.Index<Text>,  // by status_id
+  queued: store.Index<Text>,         // by status_id
+  ended: store.Index<(Text, Text)>,  // by audience, and then by status_id
 }
+
+// A run that has ended is in two audiences' feeds. One is its operator's id, and this is the other.
+pub const control_room_audience = ""
 
 pub RunIndexes is store.Indexes<Text, Private<Run>> {
   fn add_keys(edit self, _id: Text, stored: Private<Run>) {
     @operator.add(stored.owner)
     run = stored.read_for_index(@queued)
-    if run.status is :queued { @queued.add(run.status_id) }
+    match run.status {
+      :draft => {}
+      :queued => @queued.add(run.status_id)
+      :finished(_) | :failed(_) => {
+        @ended.add((stored.owner, run.status_id))
+        @ended.add((control_room_audience, run.status_id))
+      }
+    }
   }
 }
 

@@ -2,6 +2,7 @@
 //
 // The store says which runs are queued, and the work queue only decides whose turn it is. One task
 // feeds the one to the other. It begins from the oldest queued run, so a restart loses none.
+import error
 import runtime
 import system
 import tasks
@@ -58,14 +59,14 @@ fn jobs_after(state: State, status_id: Str) -> List<Job> {
 }
 
 fn work(server: Operator, job: Job) {
-  run = waiting_run(database.state(), server, job) else return
-  status = status_after_replay(job, run)
-  if tasks.is_canceled() { return }  // The server is stopping, and its next start will replay this.
-
-  save(server, job, status) catch e {
-    // The disk may be full. The job goes to the back of its operator's line.
-    Log.line("couldn't save the result of run {job.run_id}: {e}")
-    _ = tasks.sleep(5s)
+  tasks.isolated(() => {
+    run = waiting_run(database.state(), server, job) else return
+    save(server, job, status_after_replay(job, run))
+  }) catch e {
+    // The run is still queued in the store. If the server is stopping, its next start will find it.
+    if tasks.is_canceled() { return }
+    Log.line("run {job.run_id} will be replayed again: {e}")
+    _ = tasks.sleep(1s)
     work_queue.add(Replays, job)
   }
 }
@@ -76,11 +77,14 @@ fn waiting_run(state: State, server: Operator, job: Job) -> Run? {
   if run.status_id == job.status_id { run } else { none }
 }
 
-// However the replay ends, even in a panic, the run doesn't stay queued.
+// Fails if the trouble should pass, as when memory is short or the disk can't be read just now.
+// Anything else, even a panic, fails the run, so that it doesn't stay queued for good.
 fn status_after_replay(job: Job, run: Run) -> Status {
   :finished(tasks.isolated(() => replay.replay(run))) catch e {
     if e is BadLog { problem } { return :failed(problem) }
     Log.line("couldn't replay run {job.run_id}: {e}")
+    should_pass = e is error.Error { status: 503, .. } | tasks.StopReport { reason: :memory, .. }
+    if should_pass or tasks.is_canceled() { fail error.new(503, "the replay was interrupted") }
     :failed("The server couldn't replay this run. Start it again.")
   }
 }

@@ -1,6 +1,9 @@
 import json
-import server/scenarios
-import ./clients { prepare_run, replay_run, sign_up, with_server }
+import tasks
+import server/scenarios {
+  TestClient, becomes_true, checkpoint, kill, send_sigterm, set_disk_fault, start, wait,
+}
+import ./clients { prepare_run, replay_run, replayed, sign_up, with_server }
 import ./fixtures { log_with_step, three_stations }
 import ./plan { Plan }
 
@@ -50,5 +53,115 @@ test "a bad log fails its run, which can be mended and started again, but only u
     expect ann.put("{run}/logs/b", log_with_step(600), :text).status() == 204
     expect replay_run(ann, run).int_at("report.passages.size") == 3
     expect ann.post("{run}/start", "").status() == 409
+  })
+}
+
+fn count_queued(operator: TestClient) -> Int {
+  operator.get("/runs?limit=200").body.count(`"status":"queued"`)
+}
+
+// A replay takes no simulated time, so a slow disk stands in for long work.
+test "one operator's backlog doesn't hold up another's run, even after a restart" {
+  is_restarted = each(false, true)
+  with_server(() => {
+    (ann, bo) = (sign_up("ann"), sign_up("bo"))
+    (backlog, urgent) = (List.filled_by(60, _ => prepare_run(ann)), prepare_run(bo))
+
+    set_disk_fault(:slow(100ms))
+    _ = tasks.map(backlog, run => ann.post("{run}/start", ""))
+    expect bo.post("{urgent}/start", "").status() == 202
+    if is_restarted {
+      kill()
+      start([])
+    }
+
+    expect becomes_true(1m, () => count_queued(bo) == 0)
+    expect count_queued(ann) >= 30
+    expect becomes_true(5m, () => count_queued(ann) == 0)
+  })
+}
+
+test "whatever fails, a run whose start was acknowledged gets its report" {
+  set_time_limit(5m)
+  with_server(() => {
+    operators = [sign_up("ann"), sign_up("bo")]
+    runs = operators.map(operator => prepare_run(operator))
+    starts = simulate(() => {
+      replies = tasks.map_index(2, i => operators[i].post("{runs[i]}/start", ""))
+      wait(1s)
+      replies
+    })
+
+    for i, operator in operators {
+      // An operator whose start was cut off or refused sends it again.
+      if starts[i].end is not :status(202) { _ = operator.post("{runs[i]}/start", "") }
+      expect replayed(operator, runs[i]).int_at("report.passages.size") == 3
+    }
+  })
+}
+
+test "runs that are queued at a shutdown, or while the disk is full, finish afterward" {
+  is_shut_down = each(false, true)
+  with_server(() => {
+    ann = sign_up("ann")
+    runs = List.filled_by(20, _ => prepare_run(ann))
+    set_disk_fault(:slow(100ms))
+    _ = tasks.map(runs, run => ann.post("{run}/start", ""))
+    if is_shut_down {
+      send_sigterm()
+      start([])
+    } else {
+      set_disk_fault(:full)
+      wait(1m)
+    }
+
+    expect count_queued(ann) > 0
+    set_disk_fault(:ok)
+    for run in runs {
+      expect replayed(ann, run).int_at("report.passages.size") == 3
+    }
+  })
+}
+
+test "a run that's deleted while it's queued or being replayed doesn't come back" {
+  with_server(() => {
+    ann = sign_up("ann")
+    run = prepare_run(ann)
+    simulate(only: [], () => {
+      _ = tasks.all(() => ann.post("{run}/start", ""), () => ann.delete(run))
+      wait(1s)
+    })
+
+    expect ann.get(run).status() == 404
+  })
+}
+
+// The simulation above found this case and the next.
+test "a read that fails once doesn't fail a run" {
+  with_server(() => {
+    ann = sign_up("ann")
+    (run, since) = (prepare_run(ann), checkpoint())
+    simulate(replay: "error(Disk.read_at_yielding, 1, failed(other))", () => {
+      _ = ann.post("{run}/start", "")
+      wait(1s)
+    })
+
+    expect since.was_logged("will be replayed again")
+    expect replayed(ann, run).int_at("report.passages.size") == 3
+  })
+}
+
+test "a job that's stopped for memory doesn't fail its run, or leave it queued" {
+  with_server(() => {
+    ann = sign_up("ann")
+    run = prepare_run(ann)
+    simulate(only: [:task_panic], () => {
+      _ = ann.post("{run}/start", "")
+      wait(1s)
+    })
+
+    // The request may have been what was stopped.
+    if ann.get(run).text_at("status") == "draft" { _ = ann.post("{run}/start", "") }
+    expect replayed(ann, run).int_at("report.passages.size") == 3
   })
 }
