@@ -59,6 +59,9 @@ pub const database = saved_state.Database<State>.new()
 
 const max_runs_per_operator = 10_000
 
+// A job runs to its end, so this is what limits an operator's wait for a busy worker.
+const max_log_bytes_per_run = 1 << 30
+
 fn may_become(was: Run, now: Run) -> Bool {
   match was.status {
     :draft | :failed(_) => now.status is not :finished(_)
@@ -98,6 +101,18 @@ pub State is saved_state.Stored {
     })
 
     tx.guard_rule("a started run keeps its inputs, and a report never changes", in_order)
+
+    small_enough = runs.all_changes(before.runs, (_, _, new_row) => {
+      stored = new_row else return true
+      run = stored.read(private_rows.read_as(stored.owner)) else return false
+      run.logs.values().sum(file => file.blob.size) <= max_log_bytes_per_run
+    })
+
+    tx.guard_rule(
+      "a run has at most 1 GiB of logs",
+      small_enough,
+      message: "A run's logs can't add up to more than 1 GiB.",
+    )
 
     tx.guard_rule(
       "an operator has at most 10,000 runs",

@@ -56,6 +56,16 @@ test "only a queued run gets a report, which then never changes" {
   expect not may_change(finished, each(finished_with([Moment.epoch()]), run_that_is(:queued)))
 }
 
+test "a run has at most 1 GiB of logs" {
+  file = attachments.fake_file("x".repeat(1 << 20))
+  var run = new_run()
+  for i in 0..1024 { run.logs["s{i}"] = file }
+  expect may_change(new_run(), run)
+
+  run.logs["one_more"] = attachments.fake_file("x")
+  expect not may_change(new_run(), run)
+}
+
 test "an operator has at most 10,000 runs" {
   expect is_allowed("ann", state => for i in 1..10_000 { add_run(edit state, "ann", i) })
   expect not is_allowed("ann", state => for i in 1..10_001 { add_run(edit state, "ann", i) })

@@ -1,0 +1,106 @@
+// Puts the largest run through the built server: 200 stations and almost 1 GiB of logs, one of them
+// of the largest size. The server is killed during the replay, and has to finish it anyway.
+import exec
+import json { Json }
+import settings
+import tasks
+import time
+import web
+
+const station_count = 200
+const largest_log = 32 << 20
+const other_logs = 5_200_000
+
+// The pig takes 500 s over each kilometre, and sets out after the quiet part of every log.
+fn passage_second(station: Int) -> Int { 2_000_000 + 500 * station }
+
+fn add_sample(edit log: Text, second: Int, upstream: Int) {
+  log.add("{time.format(Moment.from_seconds(second))},{upstream},42000\n")
+}
+
+fn quiet_log(size: Int) -> Text {
+  var log = "time,upstream_mbar,downstream_mbar\n", second = 0
+  while log.size < size - 100_000 {
+    add_sample(edit log, second, 42_050 + second % 7)
+    second += 1
+  }
+
+  log
+}
+
+// Adds a step, and then blank lines up to exactly that size.
+fn with_step(take log: Text, station: Int, size: Int) -> Text {
+  for i in -1000..1000 {
+    add_sample(edit log, passage_second(station) + i, if i < 0 { 42_050 } else { 42_350 })
+  }
+
+  log + "\n".repeat(size - log.size)
+}
+
+fn plan() -> Text {
+  stations = List.filled_by(station_count, i => {
+    json.object()
+      .put("name", "s{i}")
+      .put("distance_m", 1000 * i)
+      .put("threshold_mbar", 100)
+      .finish()
+  })
+
+  `{"title":"largest","speed_m_per_s":{"min":1,"max":3},"window_samples":1000,"hold_samples":1000,`
+    + "\"stations\":[{stations.join(",")}]}"
+}
+
+// Starts the server, and waits until it says that it's ready.
+fn start() -> exec.Child {
+  program = settings.program("PROGRAM") else panic("PROGRAM isn't set")
+  options = exec.Start { output: :pipe, overrides: exec.any_environment() }
+  :started(server) = exec.start(program, options) else panic("the server didn't start")
+  if Exec.stream(server, :output)?.next() is none { panic("the server didn't start") }
+  server
+}
+
+fn upload(api: web.Client, id: Str, station: Int, log: Str) -> Int? {
+  request = web.Request { method: "PUT", body: :bytes("text/csv", log) }
+  api.send("/runs/{id}/logs/s{station}", request).status()
+}
+
+data Joined is Json { token: Text }
+data Run is Json { id: Text, status: Text, report: Report? }
+data Report { passages: List<Passage> }
+data Passage { at: Moment }
+
+fn main() {
+  url = settings.url("URL") else panic("URL isn't set")
+  var api = web.Client { site: web.site(url), timeout: 2m }, server = start()
+  token = api.post_json<Joined>("/join", `{"name":"ann","password":"a long password"}`).token
+  api.auth = web.bearer_from_secret(copy token, url)
+  var run = api.post_json<Run>("/runs", plan())
+
+  (largest, quiet) = (with_step(quiet_log(largest_log), 0, largest_log), quiet_log(other_logs))
+  if upload(api, run.id, 0, largest) != 204 { panic("the largest log was refused") }
+  for station in 1..station_count {
+    log = with_step(quiet, station, other_logs)
+    if upload(api, run.id, station, log) != 204 { panic("a log was refused") }
+  }
+
+  if upload(api, run.id, 1, largest) != 409 { panic("the run went over 1 GiB") }
+
+  _ = api.post("/runs/{run.id}/start", :empty)
+  _ = tasks.sleep(200ms)
+  _ = exec.stop(server, :kill, 0s)
+  server = start()
+
+  deadline = Clock.monotonic() + 3m
+  while run.status is "draft" | "queued" and Clock.monotonic() < deadline {
+    _ = tasks.sleep(200ms)
+    run = api.get_json<Run>("/runs/{run.id}")
+  }
+
+  report = run.report else panic("the run has no report")
+  if report.passages.map(passage => passage.at.seconds())
+      != List.filled_by(station_count, passage_second) {
+    panic("the passages are wrong")
+  }
+
+  if exec.stop(server, :term, 10s) is not :exited(0) { panic("the server didn't stop cleanly") }
+}
