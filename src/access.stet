@@ -8,7 +8,7 @@ import ./state { control_room_audience, Run, State }
 
 pub const control_room_role = 1
 
-// Who is reading.
+// Who is reading. The fields are private, so that handlers can't test a role themselves.
 pub check Viewer { id: Text, is_control_room: Bool }
 
 pub fn viewer_for(caller: http.SignedIn<Text>) -> Viewer {

@@ -91,7 +91,8 @@ pub State is saved_state.Stored {
 
     only_own_runs = runs.all_old_rows(before.runs, run => run.owner == tx.user_id)
       and runs.all_new_values(before.runs, run => run.owner, owner => owner == tx.user_id)
-    tx.guard_rule("an operator can change only their own runs", only_own_runs)
+    kept_only_own_runs = tx.keeps_rule("an operator can change only their own runs", only_own_runs)
+    proved require kept_only_own_runs
 
     in_order = runs.all_changes(before.runs, (_, old_row, new_row) => {
       was = old_row else return true
@@ -100,7 +101,9 @@ pub State is saved_state.Stored {
       may_become(was.read(reader) else return false, now.read(reader) else return false)
     })
 
-    tx.guard_rule("a started run keeps its inputs, and a report never changes", in_order)
+    kept_in_order =
+      tx.keeps_rule("a started run keeps its inputs, and a report never changes", in_order)
+    proved require kept_in_order
 
     small_enough = runs.all_changes(before.runs, (_, _, new_row) => {
       stored = new_row else return true

@@ -73,8 +73,11 @@ fn work(server: Operator, job: Job) {
 
 // Returns none if the run has been deleted, or this start of it has already been dealt with.
 fn waiting_run(state: State, server: Operator, job: Job) -> Run? {
-  run = try access.run_for_worker(server, try state.runs.get(job.run_id))
-  if run.status_id == job.status_id { run } else { none }
+  stored = try state.runs.get(job.run_id)
+  run = try access.run_for_worker(server, stored)
+  is_waiting =
+    stored.owner == job.owner and run.status is :queued and run.status_id == job.status_id
+  if is_waiting { run } else { none }
 }
 
 // Fails if the trouble should pass, as when memory is short or the disk can't be read just now.
