@@ -23,3 +23,25 @@
 5. A run that I started gets its report even if the server restarts, and the report never changes.
 6. Another operator's backlog doesn't hold up my run.
 7. No other operator can see or change my runs.
+
+## Other rules
+- Anyone who can reach the service may join as an operator.
+- Distances are whole metres, and two stations of a run can't share a distance or a name.
+- Speed bounds have up to three decimals, and include their ends. A speed is tested exactly, and is
+  then shown to the nearest 0.001 m/s, with halves rounded up.
+- Only a rise in the differential is a step. It needs a whole window of samples on each side, so one
+  at the very end of a log is missed, and one in its first window is missed or timed late.
+- Windows count samples, whatever the gaps in time between them.
+- An unseen station's `steps_rejected` counts its steps, none of which fitted the passage before.
+- A station whose logger was off needs a log with only the header, and is reported unseen.
+- A log is parsed by the job, and not as it's uploaded. One bad row fails the run, whose `problem`
+  names the station and the line. A failed run's logs can be replaced, and it can be started again.
+- A plan can't be edited, and a finished run can't be started again. Other settings take a new run.
+- A run shows as `queued` while it's being replayed. If the disk or memory is short, it stays queued
+  and is tried again.
+- A run may be deleted in any status. The feed doesn't announce that.
+- A feed that resumes is sent the runs that have ended since, as they are now, so it leaves out one
+  that has since been deleted or queued again.
+- Someone else's run gets 404, as if it didn't exist. So does the control room if it tries to change
+  one.
+- If the control room deletes its account, the server has to be started with a new name for it.

@@ -1,4 +1,86 @@
 # Pig Run Replay Service
 
 An HTTP service that replays the pressure logs from a pipeline's stations, to find where and when a
-pig passed. SPEC.md describes it.
+pig passed. An operator creates a run, uploads each station's log and starts it. A background job
+then reports the passages, the speed on each segment and the stations where the pig went unseen.
+The control room watches the reports arrive.
+
+## Running it
+
+    stet build
+    CONTROL_ROOM_NAME=control CONTROL_ROOM_PASSWORD='a long passphrase' tmp/main
+
+It listens on `HOST` and `PORT` (127.0.0.1:8080), and keeps its data in the folder `DATA` (data).
+The two `CONTROL_ROOM_` settings create the control room's account the first time they're given.
+
+In another terminal, replay the run in sample/:
+
+    api=127.0.0.1:8080
+    field() { python3 -c "import json, sys; print(json.load(sys.stdin)['$1'])"; }
+    token=$(curl -s $api/join --json '{"name":"ann","password":"a long password"}' | field token)
+    auth="Authorization: Bearer $token"
+
+    run=$api/runs/$(curl -s $api/runs -H "$auth" --json @sample/plan.json | field id)
+    for station in launcher valve receiver; do
+      curl -s $run/logs/$station -H "$auth" -T sample/$station.csv
+    done
+    curl -s $run/start -H "$auth" -X POST
+    sleep 1
+    curl -s $run -H "$auth"
+
+The reply has `"status":"finished"` and this report. The spike at the valve didn't hold.
+
+    {"passages": [{"station":"launcher","distance_m":0,"at":"2027-01-07T06:03:00.000Z"},
+                  {"station":"receiver","distance_m":1350,"at":"2027-01-07T06:12:00.000Z"}],
+     "segments": [{"from":"launcher","to":"receiver","speed_m_per_s":2.500}],
+     "unseen":   [{"station":"valve","distance_m":600,"steps_rejected":0}]}
+
+To watch as the control room:
+
+    token=$(curl -s $api/login --json '{"name":"control","password":"a long passphrase"}' | field token)
+    curl -sN $api/events -H "Authorization: Bearer $token"
+
+## Routes
+
+| Route | What it does |
+|-|-|
+| `POST /join`, `POST /login`, `POST /logout`, `DELETE /me` | Accounts. Leaving deletes the operator's runs |
+| `POST /runs` | Creates a `draft` run from a plan like sample/plan.json |
+| `PUT /runs/:id/logs/:station` | Uploads or replaces a log. `GET` downloads it |
+| `POST /runs/:id/start` | Makes the run `queued`, once it has no `missing_logs` |
+| `GET /runs/:id` | The run, with a `report` if it's `finished`, or a `problem` if it has `failed` |
+| `GET /runs?limit=&from=` | Lists runs, newest first. Pass the reply's `next` as `from` |
+| `DELETE /runs/:id` | Deletes the run and its logs |
+| `GET /events` | Server-sent events: `ready`, and then a `run` as each finishes or fails. Resumes from `Last-Event-ID` |
+| `GET /healthz` | Says that the server is up |
+
+A log is CSV with the columns `time` (RFC 3339, strictly increasing), `upstream_mbar` and
+`downstream_mbar` (whole numbers). The differential is upstream less downstream. A sample is raised
+if the mean of the `window_samples` from it on, and each of the `hold_samples` from it on, is at
+least `threshold_mbar` above the mean of the `window_samples` before it. A step is a raised sample
+that follows one that isn't.
+
+A run has up to 200 stations and 1 GiB of logs, each of up to 32 MiB. A window or a hold is 1 to
+1,000 samples. An operator may keep 10,000 runs, 100,000 logs and 64 GiB.
+
+## What's proved
+- Passages increase strictly in distance and in time. The speed between consecutive ones is within
+  the run's bounds, both exactly and as it's rounded for the report.
+- Given a station's samples, the detector finds every step as defined above, and no other.
+- A report names each of the run's stations exactly once, with one passage or as unseen.
+- Given a station's steps, its passage is the first that fits the passage before, and it's unseen
+  only if none does.
+- A log that's accepted has strictly increasing times.
+- No route or job changes one operator's run on behalf of another. A queued run keeps its plan and
+  logs, and a finished run never changes, though it can be deleted.
+- The code that shows runs can read one only for its operator or the control room. This trusts
+  sign-in.
+
+## What's only tested
+- Reading a log's values, giving the detector each station's own log and settings, visiting the
+  stations in order of distance, the speeds' values, and writing the report as JSON.
+- A started run finishes despite crashes, power losses, and a full or faulty disk.
+- Operators take turns at the four workers. A job that has begun runs to its end, so a run may wait
+  for one of those, but not for a backlog. The largest takes about 10 s, or 30 s for the worst logs.
+- The live feed sends each ended run once, and only to those who may see it.
+- The limits on sizes and counts are checked at run time.
