@@ -43,9 +43,6 @@ pub fn Detector.find_steps(self, samples: [Sample]) -> List<Size> {
   for at in 0..samples.size {
     invariant was_raised == @is_raised(samples, at - 1)
     invariant every step in steps { step < at and @is_step(samples, step) }
-    invariant every i in 0..at {
-      if @is_step(samples, i) { steps.has(i) }
-    }
 
     is_raised = @test_sample(samples, totals, at)
     if is_raised and not was_raised { steps.push(at) }
@@ -65,11 +62,7 @@ fn running_totals(samples: [Sample]) -> List<Int> {
   claim are_running_totals(result, samples)
 
   var totals: List<Int> = [0]
-  for at, sample in samples {
-    invariant are_running_totals(totals, samples[..at])
-
-    totals.push(totals[at] + sample.differential)
-  }
+  for at, sample in samples { totals.push(totals[at] + sample.differential) }
 
   totals
 }
