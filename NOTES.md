@@ -39,9 +39,9 @@
 - A plan can't be edited, and a finished run can't be started again. Other settings take a new run.
 - A run shows as `queued` while it's being replayed. If the disk or memory is short, it stays queued
   and is tried again.
-- A run may be deleted in any status. The feed doesn't announce that.
-- A feed that resumes is sent the runs that have ended since, as they are now, so it leaves out one
-  that has since been deleted or queued again.
+- A run may be deleted in any status.
+- /results has the runs that have ended as they are now, so it leaves out one that has since been
+  deleted or queued again. A `changed` event may then bring nothing new.
 - Someone else's run gets 404, as if it didn't exist. So does the control room if it tries to change
   one.
 - If the control room deletes its account, the server has to be started with a new name for it.

@@ -35,9 +35,10 @@ The reply has `"status":"finished"` and this report. The spike at the valve didn
      "segments": [{"from":"launcher","to":"receiver","speed_m_per_s":2.500}],
      "unseen":   [{"station":"valve","distance_m":600,"steps_rejected":0}]}
 
-To watch as the control room:
+The control room listens to /events, and reads the new results at each event:
 
     token=$(curl -s $api/login --json '{"name":"control","password":"a long passphrase"}' | field token)
+    curl -s $api/results -H "Authorization: Bearer $token"
     curl -sN $api/events -H "Authorization: Bearer $token"
 
 ## Routes
@@ -51,7 +52,8 @@ To watch as the control room:
 | `GET /runs/:id` | The run, with a `report` if it's `finished`, or a `problem` if it has `failed` |
 | `GET /runs?limit=&from=` | Lists runs, newest first. Pass the reply's `next` as `from` |
 | `DELETE /runs/:id` | Deletes the run and its logs |
-| `GET /events` | Server-sent events: `ready`, and then a `run` as each finishes or fails. Resumes from `Last-Event-ID` |
+| `GET /events` | Sends the server-sent event `changed` at once, and again when a run finishes or fails |
+| `GET /results?after=` | Up to 20 such runs, whole, in the order that they ended. Pass the reply's `position` as `after`, until there are no more |
 | `GET /healthz` | Says that the server is up |
 
 A log is CSV with the columns `time` (RFC 3339, strictly increasing), `upstream_mbar` and
@@ -82,5 +84,5 @@ A run has up to 200 stations and 1 GiB of logs, each of up to 32 MiB. A window o
 - A started run finishes despite crashes, power losses, and a full or faulty disk.
 - Operators take turns at the four workers. A job that has begun runs to its end, so a run may wait
   for one of those, but not for a backlog. The largest takes about 10 s, or 30 s for the worst logs.
-- The live feed sends each ended run once, and only to those who may see it.
+- The live feed gives each ended run once, and only to those who may see it.
 - The limits on sizes and counts are checked at run time.

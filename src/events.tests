@@ -1,57 +1,73 @@
 import tasks
-import server/scenarios { anonymous, kill, start }
+import server/scenarios { TestClient, anonymous, kill, start }
 import ./clients { log_in, prepare_run, replay_run, sign_up, with_server }
 
 with scenarios
 
-test "the control room is sent each run as its job ends, and an operator only their own" {
+// Returns each run that has ended after the position, as JSON, and moves the position on.
+fn catch_up(client: TestClient, edit position: Text) -> List<Text> {
+  var runs = List<Text>()
+  loop {
+    page = client.get("/results?after={position}")
+    position = page.text_at("position")
+    if page.int_at("runs.size") == 0 { return runs }
+    for i in 0..page.int_at("runs.size") { runs.push(page.json_at("runs.{i}")) }
+  }
+}
+
+test "the control room is told of each run as its job ends, and an operator only of their own" {
   with_server(() => {
-    (ann, bo) = (sign_up("ann"), sign_up("bo"))
-    _ = replay_run(ann, prepare_run(ann))  // This ended before anyone was watching.
-    (control_feed, ann_feed) = (log_in("control").stream("/events"), ann.stream("/events"))
-    expect control_feed.next(1s).header("event") == "ready"
-    expect ann_feed.next(1s).header("event") == "ready"
+    (ann, bo, control) = (sign_up("ann"), sign_up("bo"), log_in("control"))
+    (control_feed, ann_feed) = (control.stream("/events"), ann.stream("/events"))
+    for feed in [control_feed, ann_feed] { expect feed.next(1s).header("event") == "changed" }
+    var control_position = "", ann_position = ""
 
     bad_run = prepare_run(bo)
     _ = bo.put("{bad_run}/logs/a", "", :text)
-    (failed, finished) = (replay_run(bo, bad_run), replay_run(ann, prepare_run(ann)))
+    failed = replay_run(bo, bad_run)
+    expect control_feed.read_for(2s).size == 1 and ann_feed.read_for(2s).is_empty()
+    expect catch_up(control, edit control_position) == [failed.body]
+
+    finished = replay_run(ann, prepare_run(ann))
     expect finished.int_at("report.passages.size") == 3
-    expect control_feed.read_for(1s).map(event => event.body) == [failed.body, finished.body]
-    expect ann_feed.read_for(1s).map(event => event.body) == [finished.body]
-    expect anonymous().get("/events").status() == 401
+    expect control_feed.read_for(2s).size == 1 and ann_feed.read_for(2s).size == 1
+    expect catch_up(control, edit control_position) == [finished.body]
+    expect catch_up(ann, edit ann_position) == [finished.body]
+    for path in ["/events", "/results"] { expect anonymous().get(path).status() == 401 }
   })
 }
 
-test "a client that comes back is sent what it missed, even across a restart" {
+test "a client that comes back is given what it missed, even across a restart" {
   with_server(() => {
     (ann, control) = (sign_up("ann"), log_in("control"))
-    feed = control.stream("/events")
-    position = feed.next(1s).header("id")
-    feed.close()
+    var position = ""
+    _ = replay_run(ann, prepare_run(ann))
+    expect catch_up(control, edit position).size == 1
 
-    missed = List.filled_by(batch_size + 5, _ => replay_run(ann, prepare_run(ann)).body)
+    missed = List.filled_by(page_size + 5, _ => replay_run(ann, prepare_run(ann)).body)
     kill()
     start([])
-    events = control.with_header("last-event-id", position).stream("/events").read_for(1s)
-    expect events.map(event => event.body) == missed
-
-    rest =
-      control.with_header("last-event-id", events[2].header("id")).stream("/events").read_for(1s)
-    expect rest.map(event => event.body) == missed[3..]
+    expect catch_up(control, edit position) == missed
+    expect catch_up(control, edit position) == []
   })
 }
 
-test "runs that end at the same time are each sent once" {
+test "a client that reads at each event gets each run once, when several end at the same time" {
   with_server(() => {
-    operators = [sign_up("ann"), sign_up("bo"), sign_up("cy")]
+    (operators, control) = ([sign_up("ann"), sign_up("bo"), sign_up("cy")], log_in("control"))
     runs = operators.map(operator => prepare_run(operator))
-    feed = log_in("control").stream("/events")
-    _ = feed.next(1s)
-    events = simulate(only: [], () => {
-      _ = tasks.map_index(3, i => operators[i].post("{runs[i]}/start", ""))
-      feed.read_for(5s)
+    feed = control.stream("/events")
+    var position = "", seen = List<Text>()
+    simulate(only: [], () => {
+      _ = tasks.all(
+        () => while seen.size < 3 {
+          expect feed.next(5s).header("event") == "changed"
+          seen.append(catch_up(control, edit position))
+        },
+        () => tasks.map_index(3, i => operators[i].post("{runs[i]}/start", "")),
+      )
     })
 
-    expect events.map(event => "/runs/{event.text_at("id")}").sorted() == runs
+    expect seen.sorted() == runs.map(run => control.get(run).body)
   })
 }
