@@ -117,9 +117,21 @@ pub fn follow<E>(plan: Plan, steps_at: fn(Station) -> List<Moment> fails E) -> T
 // The stretch from one passage to the next, which spans any unseen stations between them.
 pub data Segment { from: StationName, to: StationName, speed: MetresPerSecond }
 
-// Each speed is rounded to the nearest millimetre a second.
+// Whether `speed` is the distance over the time, to the nearest millimetre a second, with halves
+// rounded up. So the exact speed is from half a unit under it to just less than half a unit over.
+pub spec fn is_speed_between(speed: MetresPerSecond, from: Passage, to: Passage) -> Bool {
+  half_millimetres = (to.distance_m - from.distance_m) * 2000
+  micros = to.at.micros() - from.at.micros()
+  (2 * speed.units - 1) * micros <= half_millimetres * 1_000_000 < (2 * speed.units + 1) * micros
+}
+
 pub fn Track.segments(self) -> List<Segment> {
   claim result.size == max(@passages.size - 1, 0)
+  claim every i, segment in result {
+    segment.from == @passages[i].station
+      and segment.to == @passages[i + 1].station
+      and is_speed_between(segment.speed, @passages[i], @passages[i + 1])
+  }
 
   // The harm: rounding never shows a speed that the operator ruled out.
   claim every segment in result { @bounds.min <= segment.speed <= @bounds.max }
@@ -139,6 +151,7 @@ pub fn Track.segments(self) -> List<Segment> {
 
 fn speed_between(from: Passage, to: Passage, bounds: SpeedBounds) -> MetresPerSecond {
   proved require is_plausible(from, to, bounds)
+  claim is_speed_between(result, from, to)
   claim bounds.min <= result <= bounds.max
 
   micros = micros_between(from, to)

@@ -39,6 +39,27 @@ test "a speed that's exactly on a bound is plausible" {
   expect track_of([100], [300], [2300]).speeds() == "a-b 5.000, b-c 0.500"
 }
 
+// A kilometre in 640 s is 1.5625 m/s. Rounding down, or to the even digit, would show 1.562.
+test "a speed that ends in exactly half of 0.001 m/s is rounded up, and one just under isn't" {
+  expect track_of([0], [640], []).speeds() == "a-b 1.563"
+
+  later = Moment.from_seconds(640) + 1us
+  track =
+    follow(three_stations(), station => [if station.name == "a" { Moment.epoch() } else { later }])
+  expect track.speeds() == "a-b 1.562"
+}
+
+test "a speed that's just outside a bound is rejected, though it would round to the bound" {
+  at = each(Moment.from_seconds(200) - 1us, Moment.from_seconds(2000) + 1us)
+  track = follow(three_stations(), station => match station.name {
+    "a" => [Moment.epoch()]
+    "b" => [at]
+    else => []
+  })
+
+  expect track.seen() == "a@0"
+}
+
 test "of several steps, the earliest that fits is the passage" {
   expect track_of([100, 150], [20, 120, 600, 700], [650, 1200]).seen() == "a@100 b@600 c@1200"
 }
