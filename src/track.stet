@@ -71,6 +71,19 @@ fn Track.visit(edit self, station: Station, steps: [Moment]) {
 
   claim @bounds == old @bounds
 
+  // Going down the line, that's right for this station, and stays right for the ones before it.
+  claim if every passage in old @passages { passage.distance_m < station.distance_m } {
+    @accounts_for(station, steps)
+  }
+
+  claim every nearer: Station {
+    every its_steps: List<Moment> {
+      if nearer.distance_m < station.distance_m and (old self).accounts_for(nearer, its_steps) {
+        @accounts_for(nearer, its_steps)
+      }
+    }
+  }
+
   fitting = steps.first_where(at => {
     last = @passages.last() else return true
     can_follow(last, passage_at(station, at), @bounds)
@@ -92,6 +105,28 @@ spec fn Track.mentions(self, name: Str) -> Int {
   @passages.count(passage => passage.station == name) + @unseen.count(each => each.station == name)
 }
 
+// Whether a step at this station would follow the nearest passage that's closer to the launcher. If
+// there's no such passage, any step will do.
+spec fn Track.fits(self, station: Station, at: Moment) -> Bool {
+  previous = @passages.last_where(each => each.distance_m < station.distance_m) else return true
+  is_plausible(previous, passage_at(station, at), @bounds)
+}
+
+// Whether the track says what it should about a station that has these steps. The first that fits
+// is its passage, and it's unseen if none does. This goes by distance alone, and so doesn't depend
+// on the order in which the stations were listed or visited.
+pub spec fn Track.accounts_for(self, station: Station, steps: [Moment]) -> Bool {
+  if steps.first_where(at => @fits(station, at)) is some(at) {
+    @passages.has(Passage { station: station.name, distance_m: station.distance_m, at })
+  } else {
+    @unseen.any(each => {
+      each.station == station.name
+        and each.distance_m == station.distance_m
+        and each.steps_rejected == steps.size
+    })
+  }
+}
+
 // Visits the plan's stations in order of distance. `steps_at` returns the times of one station's
 // steps, earliest first, so only one log needs to be in memory at a time.
 pub fn follow<E>(plan: Plan, steps_at: fn(Station) -> List<Moment> fails E) -> Track fails E {
@@ -99,6 +134,24 @@ pub fn follow<E>(plan: Plan, steps_at: fn(Station) -> List<Moment> fails E) -> T
   claim if succeeds {
     every station in plan.stations { result.mentions(station.name) == 1 }
   }
+
+  claim if succeeds {
+    result.passages.size + result.unseen.size == plan.stations.size
+  }
+
+  claim if succeeds {
+    every i in 1..result.unseen.size {
+      result.unseen[i - 1].distance_m < result.unseen[i].distance_m
+    }
+  }
+
+  claim if succeeds {
+    every station in plan.stations {
+      any ask(asked, _) returned steps { asked == station and result.accounts_for(station, steps) }
+    }
+  }
+
+  claim fails == ask failed _
 
   var track = Track { bounds: plan.speed_m_per_s }
   stations = plan.stations.sorted_by(station => station.distance_m)
@@ -108,10 +161,32 @@ pub fn follow<E>(plan: Plan, steps_at: fn(Station) -> List<Moment> fails E) -> T
       track.mentions(name) == stations[..done].count(each => each.name == name)
     }
 
-    track.visit(station, steps_at(station))
+    invariant every i in 0..done {
+      any ask(asked, _) returned steps { asked == stations[i] and track.accounts_for(asked, steps) }
+    }
+
+    invariant every passage in track.passages {
+      every i in done..stations.size { passage.distance_m < stations[i].distance_m }
+    }
+
+    invariant track.passages.size + track.unseen.size == done
+    invariant every each in track.unseen {
+      every i in done..stations.size { each.distance_m < stations[i].distance_m }
+    }
+
+    invariant every i in 1..track.unseen.size {
+      track.unseen[i - 1].distance_m < track.unseen[i].distance_m
+    }
+
+    track.visit(station, ask(station, steps_at))
   }
 
   track
+}
+
+// A claim can't name the calls of a parameter, so `follow` makes them through this.
+fn ask<E>(station: Station, steps_at: fn(Station) -> List<Moment> fails E) -> List<Moment> fails E {
+  steps_at(station)
 }
 
 // The stretch from one passage to the next, which spans any unseen stations between them.
