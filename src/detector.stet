@@ -27,6 +27,15 @@ pub spec fn Detector.is_step(self, samples: [Sample], at: Int) -> Bool {
   @is_raised(samples, at) and not @is_raised(samples, at - 1)
 }
 
+// The times of all the steps, in the samples' order.
+pub spec fn Detector.step_times(self, samples: [Sample]) -> [Moment] {
+  claim every time in result {
+    any at in 0..samples.size { samples[at].at == time and @is_step(samples, at) }
+  }
+
+  range_list(0, samples.size).filter(at => @is_step(samples, at)).map(at => samples[at].at)
+}
+
 // Returns the positions of the steps, in order.
 pub fn Detector.find_steps(self, samples: [Sample]) -> List<Size> {
   claim every at in result { @is_step(samples, at) }
@@ -38,11 +47,15 @@ pub fn Detector.find_steps(self, samples: [Sample]) -> List<Size> {
     every i in 0..j { result[i] < result[j] }
   }
 
+  claim result.map(at => samples[at].at) == @step_times(samples)
+
   totals = running_totals(samples)
   var steps = List<Size>(), was_raised = false
   for at in 0..samples.size {
     invariant was_raised == @is_raised(samples, at - 1)
     invariant every step in steps { step < at and @is_step(samples, step) }
+    invariant steps.map(step => Int(step))
+      == range_list(0, at).filter(step => @is_step(samples, step))
 
     is_raised = @test_sample(samples, totals, at)
     if is_raised and not was_raised { steps.push(at) }

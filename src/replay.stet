@@ -9,15 +9,75 @@ import ./pressure_log { BadLog }
 import ./state { database, Run }
 import ./track { Track }
 
+// A station's detector has its own threshold, and the run's window and hold.
+spec fn detector_for(plan: Plan, station: Station) -> Detector {
+  Detector {
+    window: plan.window_samples,
+    hold: plan.hold_samples,
+    threshold: station.threshold_mbar,
+  }
+}
+
+// Whether the station's own log has been read, and these are the times of all the steps in it.
+spec fn are_steps_in_log(steps: [Moment], run: Run, station: Station) -> Bool {
+  any read_file(file) returned log {
+    run.logs.get(station.name) == file
+      and pressure_log.parse(log) returns samples
+      and steps == detector_for(run.plan, station).step_times(samples)
+  }
+}
+
 // Fails with a BadLog for the operator to mend, or with an Error if the server couldn't do the
 // work.
 pub fn replay(run: Run) -> Track {
-  track.follow(run.plan, station => {
-    log = read_file(run.logs.get(station.name) else panic("a run starts with all of its logs"))
+  // `follow` is given nothing else. The claims below rest on this one.
+  claim not any track.ask(station, _) returned steps { not are_steps_in_log(steps, run, station) }
 
-    // This goes to a helper thread, so requests are served meanwhile.
-    cores.compute(() => step_times(run.plan, station, log)) else fail error.new(503, "canceled")
-  })
+  // Each station's passage is the first step in its own log that fits, and it's unseen if none
+  // does.
+  claim if succeeds {
+    every station in run.plan.stations {
+      any read_file(file) returned log {
+        run.logs.get(station.name) == file
+          and pressure_log.parse(log) returns samples
+          and result.accounts_for(station, detector_for(run.plan, station).step_times(samples))
+      }
+    }
+  }
+
+  // The harm: a passage is never reported unless that station's log has a step at that very time.
+  claim if succeeds {
+    every passage in result.passages {
+      any station in run.plan.stations {
+        passage.is_at(station) and any read_file(file) returned log {
+          run.logs.get(station.name) == file
+            and pressure_log.parse(log) returns samples
+            and any at in 0..samples.size {
+              samples[at].at == passage.at and detector_for(run.plan, station).is_step(samples, at)
+            }
+        }
+      }
+    }
+  }
+
+  // The operator is never blamed for a log that can be read.
+  claim if fails BadLog(_) {
+    any read_file(_) returned log { pressure_log.parse(log) fails _ }
+  }
+
+  track.follow(run.plan, station => read_steps(run, station))
+}
+
+fn read_steps(run: Run, station: Station) -> List<Moment> {
+  claim if succeeds { are_steps_in_log(result, run, station) }
+  claim if fails BadLog(_) {
+    any read_file(_) returned log { pressure_log.parse(log) fails _ }
+  }
+
+  log = read_file(run.logs.get(station.name) else panic("a run starts with all of its logs"))
+
+  // This goes to a helper thread, so requests are served meanwhile.
+  cores.compute(() => step_times(run.plan, station, log)) else fail error.new(503, "canceled")
 }
 
 fn read_file(file: attachments.File) -> List<u8> {
@@ -28,6 +88,20 @@ fn read_file(file: attachments.File) -> List<u8> {
 }
 
 fn step_times(plan: Plan, station: Station, log: [u8]) -> List<Moment> {
+  claim if succeeds {
+    pressure_log.parse(log) returns samples
+      and result == detector_for(plan, station).step_times(samples)
+  }
+
+  // They're in order, so the first that fits is also the earliest.
+  claim if succeeds {
+    every j in 0..result.size {
+      every i in 0..j { result[i] < result[j] }
+    }
+  }
+
+  claim fails == pressure_log.parse(log) fails _
+
   samples = pressure_log.parse(log) catch BadLog { problem } {
     fail BadLog { problem: "The log of {station.name} can't be read: {problem}." }
   }

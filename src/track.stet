@@ -105,6 +105,10 @@ spec fn Track.mentions(self, name: Str) -> Int {
   @passages.count(passage => passage.station == name) + @unseen.count(each => each.station == name)
 }
 
+pub spec fn Passage.is_at(self, station: Station) -> Bool {
+  @station == station.name and @distance_m == station.distance_m
+}
+
 // Whether a step at this station would follow the nearest passage that's closer to the launcher. If
 // there's no such passage, any step will do.
 spec fn Track.fits(self, station: Station, at: Moment) -> Bool {
@@ -151,6 +155,16 @@ pub fn follow<E>(plan: Plan, steps_at: fn(Station) -> List<Moment> fails E) -> T
     }
   }
 
+  // The harm: a passage is never made up. Its time is one of the steps of the station that it
+  // names.
+  claim if succeeds {
+    every passage in result.passages {
+      any ask(asked, _) returned steps {
+        plan.stations.has(asked) and passage.is_at(asked) and steps.has(passage.at)
+      }
+    }
+  }
+
   claim fails == ask failed _
 
   var track = Track { bounds: plan.speed_m_per_s }
@@ -167,6 +181,12 @@ pub fn follow<E>(plan: Plan, steps_at: fn(Station) -> List<Moment> fails E) -> T
 
     invariant every passage in track.passages {
       every i in done..stations.size { passage.distance_m < stations[i].distance_m }
+    }
+
+    invariant every passage in track.passages {
+      any ask(asked, _) returned steps {
+        plan.stations.has(asked) and passage.is_at(asked) and steps.has(passage.at)
+      }
     }
 
     invariant track.passages.size + track.unseen.size == done
