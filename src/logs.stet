@@ -49,7 +49,7 @@ fn upload(
     },
     (state, tx, file) => {
       var run = run_taking_log(state, tx, id, station)
-      run.logs[station] = file  // This frees any log that it replaces.
+      run.set_log(station, file)
       state.runs.put(id, Private(tx.user_id, run))
       http.empty(204)
     },

@@ -33,6 +33,17 @@ pub data Plan is Json {
   where 1 <= stations.size <= max_stations, "a run needs 1 to 200 stations",
     are_distinct(stations), "two stations can't share a name or a distance"
 
+pub fn Plan.stations_by_distance(self) -> List<Station> {
+  claim is_permutation(result, @stations)
+  claim every j in 0..result.size {
+    every i in 0..j { result[i].distance_m < result[j].distance_m }
+  }
+
+  claim every station in @stations { result.count(each => each.name == station.name) == 1 }
+
+  @stations.sorted_by(station => station.distance_m)
+}
+
 fn are_distinct(stations: [Station]) -> Bool {
   every j in 0..stations.size {
     every i in 0..j {

@@ -30,6 +30,10 @@ spec fn are_steps_in_log(steps: [Moment], run: Run, station: Station) -> Bool {
 // Fails with a BadLog for the operator to mend, or with an Error if the server couldn't do the
 // work.
 pub fn replay(run: Run) -> Track {
+  proved require run.has_every_log()
+  claim before read_steps(from, station) { from.logs.has(station.name) }
+  claim if succeeds { result.is_for(run.plan) }
+
   // `follow` is given nothing else. The claims below rest on this one.
   claim not any track.ask(station, _) returned steps { not are_steps_in_log(steps, run, station) }
 

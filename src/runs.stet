@@ -19,7 +19,7 @@ pub fn add_routes(edit router: http.Router<Text>) {
 
 fn create(caller: SignedIn<Text>, request: Request, plan: Plan) -> Response {
   database.write(request, caller, (state, tx) => {
-    (id, run) = (tx.new_id(), Run { plan })
+    (id, run) = (tx.new_id(), Run(plan))
     state.runs.insert(id, Private(tx.user_id, run))
     Created(views.view(id, tx.user_id, run)).respond()
   })
@@ -64,7 +64,7 @@ fn start_run(caller: SignedIn<Text>, request: Request, id: Str) -> Response {
       fail error.conflict("Each station needs a log.", code: "missing_logs")
     }
 
-    state.set_status(edit tx, id, run, :queued)
+    state.save_status(edit tx, id, run.with_status(:queued))
     http.empty(202)
   })
 }

@@ -9,18 +9,45 @@ import ./track { Track }
 // A run stays queued while it's being replayed, so a restart has nothing to undo.
 pub type Status = draft | queued | finished(Track) | failed(problem: Text)
 
-pub data Run {
-  plan: Plan,
-  logs: Map<StationName, attachments.File> = Map(),
-  status: Status = :draft,
+// Only this module can make or change a Run, so every one that's stored keeps these claims.
+pub type Run {
+  pub readonly plan: Plan,
+  pub readonly logs: Map<StationName, attachments.File> = Map(),
+  pub readonly status: Status = :draft,
   // A new id is made each time the status changes. Ids rise, so these put the changes in order.
-  status_id: Text = "",
+  pub readonly status_id: Text = "",
 } where if status is :finished(track) { track.bounds == plan.speed_m_per_s }
+  claim if @status is :finished(track) { track.is_for(@plan) }
+  claim if @status is :queued | :finished(_) {
+    every station in @plan.stations { @logs.has(station.name) }
+  }
+
+pub Run is store.Row
+
+pub fn Run.new(take plan: Plan) -> Run { Run { plan } }
+
+// Saving the run frees any log that this replaces.
+pub fn Run.set_log(edit self, station: StationName, take file: attachments.File) {
+  @logs[station] = file
+}
+
+pub fn Run.with_status(take self, take status: Status) -> Run {
+  proved require if status is :finished(track) { track.is_for(@plan) }
+  proved require if status is :queued | :finished(_) { @has_every_log() }
+
+  Run { ..self, status }
+}
 
 // Whether its logs may be changed, and it may be started.
 pub fn Run.is_open(self) -> Bool { @status is :draft | :failed(_) }
 
+pub spec fn Run.has_every_log(self) -> Bool {
+  every station in @plan.stations { @logs.has(station.name) }
+}
+
 pub fn Run.missing_logs(self) -> List<StationName> {
+  claim result.is_empty() == @has_every_log()
+
   @plan.stations.map(station => station.name).filter(name => not @logs.has(name))
 }
 
@@ -70,10 +97,10 @@ fn may_become(was: Run, now: Run) -> Bool {
   }
 }
 
-// Gives one of the runs of this change's operator a new status.
-pub fn State.set_status(edit self, edit tx: Tx, id: Str, take run: Run, take status: Status) {
+// Saves one of the runs of this change's operator, whose status has changed.
+pub fn State.save_status(edit self, edit tx: Tx, id: Str, take run: Run) {
   status_id = tx.new_id()
-  @runs.put(id, Private(tx.user_id, Run { ..run, status, status_id }))
+  @runs.put(id, Private(tx.user_id, Run { ..run, status_id }))
 }
 
 // Deletes the runs of an operator who has left. The library calls it as that operator.

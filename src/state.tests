@@ -35,7 +35,11 @@ fn may_change(was: Run, now: Run) -> Bool {
   tx.broken_rule is none
 }
 
-fn run_that_is(status: Status) -> Run { Run { ..new_run(), status } }
+fn run_that_is(status: Status, log: Str = "") -> Run {
+  var run = new_run()
+  for name in run.missing_logs() { run.set_log(name, attachments.fake_file(log)) }
+  run.with_status(status)
+}
 
 fn finished_with(steps: [Moment]) -> Run {
   run_that_is(:finished(track.follow(three_stations(), _ => steps)))
@@ -43,9 +47,8 @@ fn finished_with(steps: [Moment]) -> Run {
 
 test "a queued run keeps its plan and its logs" {
   queued = run_that_is(:queued)
-  logs = Map.of_pairs<StationName, attachments.File>([("a", attachments.fake_file("log"))])
-  expect may_change(new_run(), Run { ..queued, logs })
-  expect not may_change(queued, Run { ..queued, logs })
+  expect may_change(new_run(), run_that_is(:queued, "another log"))
+  expect not may_change(queued, run_that_is(:queued, "another log"))
   expect not may_change(queued, Run { ..queued, plan: three_stations("another line") })
 }
 

@@ -50,6 +50,11 @@ spec fn Track.allows(self, station: Station, at: Moment) -> Bool {
   is_plausible(last, Passage { station: station.name, distance_m: station.distance_m, at }, @bounds)
 }
 
+spec fn Track.stops_before(self, station: Station) -> Bool {
+  @passages.all(passage => passage.distance_m < station.distance_m)
+    and @unseen.all(each => each.distance_m < station.distance_m)
+}
+
 // Adds the next station down the line, given the times of its steps.
 fn Track.visit(edit self, station: Station, steps: [Moment]) {
   // The first step that fits is the passage, and the station is unseen only if none does.
@@ -72,9 +77,7 @@ fn Track.visit(edit self, station: Station, steps: [Moment]) {
   claim @bounds == old @bounds
 
   // Going down the line, that's right for this station, and stays right for the ones before it.
-  claim if every passage in old @passages { passage.distance_m < station.distance_m } {
-    @accounts_for(station, steps)
-  }
+  claim if (old self).stops_before(station) { @accounts_for(station, steps) }
 
   claim every nearer: Station {
     every its_steps: List<Moment> {
@@ -109,11 +112,28 @@ pub spec fn Passage.is_at(self, station: Station) -> Bool {
   @station == station.name and @distance_m == station.distance_m
 }
 
+// Whether it has the plan's speed bounds, and each of the plan's stations at its own distance. With
+// no more entries than that, it can't name a station twice, or one from another plan.
+pub spec fn Track.is_for(self, plan: Plan) -> Bool {
+  @bounds == plan.speed_m_per_s
+    and @passages.size + @unseen.size == plan.stations.size
+    and every station in plan.stations {
+      @passages.any(passage => passage.is_at(station))
+        or @unseen.any(
+          each => each.station == station.name and each.distance_m == station.distance_m
+        )
+    }
+}
+
 // Whether a step at this station would follow the nearest passage that's closer to the launcher. If
 // there's no such passage, any step will do.
 spec fn Track.fits(self, station: Station, at: Moment) -> Bool {
   previous = @passages.last_where(each => each.distance_m < station.distance_m) else return true
-  is_plausible(previous, passage_at(station, at), @bounds)
+  is_plausible(
+    previous,
+    Passage { station: station.name, distance_m: station.distance_m, at },
+    @bounds,
+  )
 }
 
 // Whether the track says what it should about a station that has these steps. The first that fits
@@ -134,13 +154,9 @@ pub spec fn Track.accounts_for(self, station: Station, steps: [Moment]) -> Bool 
 // Visits the plan's stations in order of distance. `steps_at` returns the times of one station's
 // steps, earliest first, so only one log needs to be in memory at a time.
 pub fn follow<E>(plan: Plan, steps_at: fn(Station) -> List<Moment> fails E) -> Track fails E {
-  claim if succeeds { result.bounds == plan.speed_m_per_s }
+  claim if succeeds { result.is_for(plan) }
   claim if succeeds {
     every station in plan.stations { result.mentions(station.name) == 1 }
-  }
-
-  claim if succeeds {
-    result.passages.size + result.unseen.size == plan.stations.size
   }
 
   claim if succeeds {
@@ -168,7 +184,7 @@ pub fn follow<E>(plan: Plan, steps_at: fn(Station) -> List<Moment> fails E) -> T
   claim fails == ask failed _
 
   var track = Track { bounds: plan.speed_m_per_s }
-  stations = plan.stations.sorted_by(station => station.distance_m)
+  stations = plan.stations_by_distance()
   for done, station in stations {
     invariant track.bounds == plan.speed_m_per_s
     invariant every name: Text {
@@ -179,9 +195,7 @@ pub fn follow<E>(plan: Plan, steps_at: fn(Station) -> List<Moment> fails E) -> T
       any ask(asked, _) returned steps { asked == stations[i] and track.accounts_for(asked, steps) }
     }
 
-    invariant every passage in track.passages {
-      every i in done..stations.size { passage.distance_m < stations[i].distance_m }
-    }
+    invariant if stations.get(done) is some(next) { track.stops_before(next) }
 
     invariant every passage in track.passages {
       any ask(asked, _) returned steps {
@@ -190,10 +204,6 @@ pub fn follow<E>(plan: Plan, steps_at: fn(Station) -> List<Moment> fails E) -> T
     }
 
     invariant track.passages.size + track.unseen.size == done
-    invariant every each in track.unseen {
-      every i in done..stations.size { each.distance_m < stations[i].distance_m }
-    }
-
     invariant every i in 1..track.unseen.size {
       track.unseen[i - 1].distance_m < track.unseen[i].distance_m
     }

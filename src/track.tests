@@ -74,3 +74,21 @@ test "with no lower bound, a pig may take thousands of years" {
   plan = Plan { ..three_stations(), speed_m_per_s: SpeedBounds { min: 0, max: 1000 } }
   expect track_of([-62_000_000_000], [253_000_000_000], [], plan).speeds() == "a-b 0.000"
 }
+
+// A saved run's claim rests on this, and would still be proved if it allowed too much.
+test "a track is for its own plan, and for none with other stations or bounds" {
+  track = track_of([100], [], [3100])
+  var plan = three_stations()
+  claim track.is_for(plan)
+
+  match each(0..6) {
+    0 => plan.stations[0].name = "z"
+    1 => plan.stations[1].name = "z"
+    2 => plan.stations[0].distance_m = 1
+    3 => plan.stations[1].distance_m = 1
+    4 => plan.stations.truncate(2)
+    else => plan.speed_m_per_s.max = 6
+  }
+
+  claim not track.is_for(plan)
+}

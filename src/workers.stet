@@ -61,7 +61,7 @@ fn jobs_after(state: State, status_id: Str) -> List<Job> {
 fn work(server: Operator, job: Job) {
   tasks.isolated(() => {
     run = waiting_run(database.state(), server, job) else return
-    save(server, job, status_after_replay(job, run))
+    save(server, job, run.with_status(status_after_replay(job, run)))
   }) catch e {
     // The run is still queued in the store. If the server is stopping, its next start will find it.
     if tasks.is_canceled() { return }
@@ -83,6 +83,9 @@ fn waiting_run(state: State, server: Operator, job: Job) -> Run? {
 // Fails if the trouble should pass, as when memory is short or the disk can't be read just now.
 // Anything else, even a panic, fails the run, so that it doesn't stay queued for good.
 fn status_after_replay(job: Job, run: Run) -> Status {
+  proved require run.has_every_log()
+  claim if succeeds and result is :finished(track) { track.is_for(run.plan) }
+
   :finished(tasks.isolated(() => replay.replay(run))) catch e {
     if e is BadLog { problem } { return :failed(problem) }
     Log.line("couldn't replay run {job.run_id}: {e}")
@@ -92,10 +95,14 @@ fn status_after_replay(job: Job, run: Run) -> Status {
   }
 }
 
-fn save(server: Operator, job: Job, status: Status) {
+fn save(server: Operator, job: Job, replayed: Run) {
   database.change(rules.no_caller(), (state, tx) => {
     run = waiting_run(state, server, job) else return
+    if run.plan != replayed.plan or run.logs != replayed.logs {
+      panic("a queued run keeps its plan and its logs")
+    }
+
     tx.act_for(server, job.owner)
-    state.set_status(edit tx, job.run_id, run, status)
+    state.save_status(edit tx, job.run_id, replayed)
   })
 }
