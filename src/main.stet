@@ -14,6 +14,7 @@ import ./access
 import ./accounts
 import ./events
 import ./logs
+import ./replay
 import ./runs
 import ./state { database }
 import ./workers
@@ -25,6 +26,13 @@ claim never uses private_rows.read_as except [
   access.run_for_worker,
   state.State.rules,
 ]
+
+// A run is never given any report but the one that came from replaying that very run.
+claim before state.Run.with_status(run, status) {
+  if status is :finished(track) {
+    any replay.replay(replayed) returned found { identical(replayed, run) and found == track }
+  }
+}
 
 // Room for years of runs.
 const log_quota = attachments.Options { max_bytes_per_owner: 64 << 30 }

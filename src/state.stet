@@ -89,10 +89,12 @@ const max_runs_per_operator = 10_000
 // A job runs to its end, so this is what limits an operator's wait for a busy worker.
 const max_log_bytes_per_run = 1 << 30
 
+// A queued run can only end. If it went back to being a draft it would never get its report, and if
+// it took another `status_id`, its job would pass it by.
 fn may_become(was: Run, now: Run) -> Bool {
-  match was.status {
+  now.plan == was.plan and match was.status {
     :draft | :failed(_) => now.status is not :finished(_)
-    :queued => now.plan == was.plan and now.logs == was.logs
+    :queued => now == was or (now.status is :finished(_) | :failed(_) and now.logs == was.logs)
     :finished(_) => now == was
   }
 }
@@ -122,14 +124,17 @@ pub State is saved_state.Stored {
     proved require kept_only_own_runs
 
     in_order = runs.all_changes(before.runs, (_, old_row, new_row) => {
-      was = old_row else return true
-      now = new_row else return true
-      reader = private_rows.read_as(was.owner)
-      may_become(was.read(reader) else return false, now.read(reader) else return false)
+      stored = new_row else return true
+      reader = private_rows.read_as(stored.owner)
+      now = stored.read(reader) else return false
+      was = old_row else return now.status is :draft
+      may_become(was.read(reader) else return false, now)
     })
 
-    kept_in_order =
-      tx.keeps_rule("a started run keeps its inputs, and a report never changes", in_order)
+    kept_in_order = tx.keeps_rule(
+      "a run begins as a draft, keeps its inputs once started, and never changes once finished",
+      in_order,
+    )
     proved require kept_in_order
 
     small_enough = runs.all_changes(before.runs, (_, _, new_row) => {

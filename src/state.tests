@@ -52,6 +52,24 @@ test "a queued run keeps its plan and its logs" {
   expect not may_change(queued, Run { ..queued, plan: three_stations("another line") })
 }
 
+test "a plan can't be edited" {
+  run = run_that_is(each(:draft, :failed("why")))
+  expect not may_change(run, Run { ..run, plan: three_stations("another line") })
+}
+
+test "a new run is a draft" {
+  run = each(run_that_is(:queued), run_that_is(:failed("why")), finished_with([]))
+  expect not is_allowed("ann", state => state.runs.put("1", Private("ann", run)))
+}
+
+test "a queued run stays in its place in the queue until it ends, with the logs that it had" {
+  queued = run_that_is(:queued)
+  expect may_change(queued, run_that_is(:failed("why")))
+  expect not may_change(queued, run_that_is(:failed("why"), "another log"))
+  expect not may_change(queued, run_that_is(:draft))
+  expect not may_change(queued, Run { ..queued, status_id: "another" })
+}
+
 test "only a queued run gets a report, which then never changes" {
   finished = finished_with([])
   expect may_change(run_that_is(:queued), finished)

@@ -84,6 +84,7 @@ fn waiting_run(state: State, server: Operator, job: Job) -> Run? {
 // Anything else, even a panic, fails the run, so that it doesn't stay queued for good.
 fn status_after_replay(job: Job, run: Run) -> Status {
   proved require run.has_every_log()
+  claim if succeeds { result is :finished(_) | :failed(_) }
   claim if succeeds and result is :finished(track) { track.is_for(run.plan) }
 
   :finished(tasks.isolated(() => replay.replay(run))) catch e {
@@ -102,6 +103,7 @@ fn save(server: Operator, job: Job, replayed: Run) {
       panic("a queued run keeps its plan and its logs")
     }
 
+    if replayed.status is :draft | :queued { panic("a replay ends its run") }
     tx.act_for(server, job.owner)
     state.save_status(edit tx, job.run_id, replayed)
   })
