@@ -19,6 +19,9 @@ pub fn viewer_for(caller: http.SignedIn<Text>) -> Viewer {
 
 // The one operator whose runs the viewer's lists are narrowed to, or none for all of them.
 pub fn Viewer.only_operator(self) -> Text? {
+  claim (result is none) == @is_control_room
+  claim if result is some(id) { id == @id }
+
   if @is_control_room { none } else { @id }
 }
 
@@ -40,13 +43,15 @@ pub fn run_for_worker(_server: Operator, stored: Private<Run>) -> Run? {
 
 // Returns a run that this change may edit. Any other gets 404, as if it didn't exist.
 pub fn own_run(state: State, tx: Tx, id: Str) -> Run {
-  claim if succeeds { state.runs.row(id)?.owner == tx.user_id }
+  claim succeeds == (state.runs.row(id)?.owner == tx.user_id)
 
   error.found(error.found(state.runs.get(id)).read(private_rows.read_as(tx.user_id)))
 }
 
 // Like `own_run`, but gives 409 for a run that's queued or finished.
 pub fn own_open_run(state: State, tx: Tx, id: Str) -> Run {
+  claim succeeds == (own_run(state, tx, id) returns own and own.status is :draft | :failed(_))
+
   run = own_run(state, tx, id)
   if not run.is_open() {
     fail error.conflict("The run has been started.", code: "started")

@@ -6,7 +6,7 @@ import server/private_rows { Private }
 import server/rules
 import server/saved_state { Tx }
 import server/verbs { Verbs }
-import ./access
+import ./access { Viewer }
 import ./plan { StationName }
 import ./state { database, Run, State }
 
@@ -22,7 +22,7 @@ pub fn add_routes(edit router: http.Router<Text>) {
 }
 
 // Returns the run, if this change may give that station a log.
-fn run_taking_log(state: State, tx: Tx, id: Str, station: Str) -> Run {
+pub fn run_taking_log(state: State, tx: Tx, id: Str, station: Str) -> Run {
   run = access.own_open_run(state, tx, id)
   if not run.plan.stations.any(each => each.name == station) { fail error.not_found() }
   run
@@ -63,10 +63,16 @@ fn download(
   id: Str,
   station: StationName,
 ) {
-  file = database.read(request, state => {
-    run = error.found(access.read_run(access.viewer_for(caller), error.found(state.runs.get(id))))
-    error.found(run.logs.get(station))
-  })
-
+  file = database.read(request, state => log_to_send(state, access.viewer_for(caller), id, station))
   attachments.send(request, database.upload_folder(), file, "text/csv", "{station}.csv", edit out)
+}
+
+pub fn log_to_send(
+  state: State,
+  viewer: Viewer,
+  id: Str,
+  station: StationName,
+) -> attachments.File {
+  run = error.found(access.read_run(viewer, error.found(state.runs.get(id))))
+  error.found(run.logs.get(station))
 }

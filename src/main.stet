@@ -14,6 +14,7 @@ import ./access
 import ./accounts
 import ./events
 import ./logs
+import ./privacy
 import ./replay
 import ./runs
 import ./state { database }

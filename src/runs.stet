@@ -3,10 +3,11 @@ import error
 import json { Json }
 import server/http { Created, Reply, Request, Response, SignedIn }
 import server/private_rows { Private }
+import server/saved_state { Tx }
 import server/verbs { Verbs }
-import ./access
+import ./access { Viewer }
 import ./plan { Plan }
-import ./state { database, Run }
+import ./state { database, Run, State }
 import ./views { RunSummary, RunView }
 
 pub fn add_routes(edit router: http.Router<Text>) {
@@ -51,22 +52,31 @@ fn list(caller: SignedIn<Text>, request: Request, wanted: Wanted) -> RunList {
 }
 
 fn show(caller: SignedIn<Text>, request: Request, id: Str) -> RunView {
-  database.read(request, state => {
-    stored = error.found(state.runs.get(id))
-    views.view(id, stored.owner, error.found(access.read_run(access.viewer_for(caller), stored)))
-  })
+  database.read(request, state => run_to_show(state, access.viewer_for(caller), id))
+}
+
+pub fn run_to_show(state: State, viewer: Viewer, id: Str) -> RunView {
+  stored = error.found(state.runs.get(id))
+  views.view(id, stored.owner, error.found(access.read_run(viewer, stored)))
 }
 
 fn start_run(caller: SignedIn<Text>, request: Request, id: Str) -> Response {
   database.write(request, caller, (state, tx) => {
-    run = access.own_open_run(state, tx, id)
-    if not run.missing_logs().is_empty() {
-      fail error.conflict("Each station needs a log.", code: "missing_logs")
-    }
-
+    run = run_to_start(state, tx, id)
     state.save_status(edit tx, id, run.with_status(:queued))
     http.empty(202)
   })
+}
+
+pub fn run_to_start(state: State, tx: Tx, id: Str) -> Run {
+  claim succeeds == (access.own_open_run(state, tx, id) returns open and open.has_every_log())
+
+  run = access.own_open_run(state, tx, id)
+  if not run.missing_logs().is_empty() {
+    fail error.conflict("Each station needs a log.", code: "missing_logs")
+  }
+
+  run
 }
 
 fn delete(caller: SignedIn<Text>, request: Request, id: Str) -> Response {
