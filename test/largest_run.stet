@@ -1,8 +1,10 @@
 // Puts the largest run through the built server: 200 stations and almost 1 GiB of logs, one of them
-// of the largest size. The server is killed during the replay, and has to finish it anyway.
+// of the largest size. A log of one byte more is refused. The server is killed during the replay,
+// and has to finish it anyway.
 import exec
 import json { Json }
 import settings
+import streams
 import tasks
 import time
 import web
@@ -64,6 +66,19 @@ fn upload(api: web.Client, id: Str, station: Int, log: Str) -> Int? {
   api.send("/runs/{id}/logs/s{station}", request).status()
 }
 
+// Sends no content-length, so the server only finds out the size as it reads.
+fn upload_chunked(api: web.Client, id: Str, station: Int, log: Str) -> Int? {
+  request = web.Request { method: "PUT" }
+  api
+    .upload(
+      "/runs/{id}/logs/s{station}",
+      request,
+      none,
+      source: (edit at) => streams.next_from(log, edit at),
+    )
+    .status()
+}
+
 data Joined is Json { token: Text }
 data Run is Json { id: Text, status: Text, report: Report? }
 data Report { passages: List<Passage> }
@@ -78,6 +93,15 @@ fn main() {
 
   (largest, quiet) = (with_step(quiet_log(largest_log), 0, largest_log), quiet_log(other_logs))
   if upload(api, run.id, 0, largest) != 204 { panic("the largest log was refused") }
+  if upload_chunked(api, run.id, 0, largest) != 204 {
+    panic("the largest log was refused in chunks")
+  }
+
+  // This has a bad last row, so the replay would fail if it took the other log's place.
+  too_large = largest + "x"
+  if upload(api, run.id, 0, too_large) != 413 { panic("a log went over 32 MiB") }
+  if upload_chunked(api, run.id, 0, too_large) != 413 { panic("a log went over 32 MiB in chunks") }
+
   for station in 1..station_count {
     log = with_step(quiet, station, other_logs)
     if upload(api, run.id, station, log) != 204 { panic("a log was refused") }
