@@ -31,6 +31,8 @@
   then shown to the nearest 0.001 m/s, with halves rounded up.
 - Only a rise in the differential is a step. It needs a whole window of samples on each side, so one
   at the very end of a log is missed, and one in its first window is missed or timed late.
+- A log's times are kept to the microsecond. Finer digits are dropped, so two samples in the same
+  microsecond fail the run.
 - Windows count samples, whatever the gaps in time between them.
 - An unseen station's `steps_rejected` counts its steps, none of which fitted the passage before.
 - A station whose logger was off needs a log with only the header, and is reported unseen.

@@ -1,3 +1,5 @@
+import time
+
 const header = "time,upstream_mbar,downstream_mbar\n"
 
 fn problem_in(log: [u8]) -> Text {
@@ -16,6 +18,27 @@ test "a sample's differential is upstream less downstream" {
 test "columns are found by name, in a file as a spreadsheet saves it" {
   log = "\u{feff}downstream_mbar,note,time,upstream_mbar\r\n1,\"a, b\",1970-01-01T00:00:00Z,8"
   expect parse(log) == [Sample { at: Moment.epoch(), differential: 7 }]
+}
+
+type GapMicros = Int where 1 <= it <= 100_000_000_000
+data Reading { gap: GapMicros, upstream: Pressure, downstream: Pressure }
+
+test "a log is read as it was written, with no row lost or rounded" (readings: List<Reading>) {
+  var log = copy header, written = List<Sample>(), at = Moment.from_seconds(-1)
+  for Reading { gap, upstream, downstream } in readings {
+    at += 1us * gap
+    log.add("{time.format(at)},{upstream},{downstream}\n")
+    written.push(Sample { at, differential: upstream - downstream })
+  }
+
+  expect parse(log) == written
+}
+
+test "a time is kept to the microsecond, so two that differ by less are out of order" {
+  first = "{header}1970-01-01T00:00:00.0000011Z,1,1\n"
+  expect parse(first)[0].at.micros() == 1
+  expect problem_in("{first}1970-01-01T00:00:00.0000019Z,1,1\n")
+    == "the time isn't after the one before, on line 3"
 }
 
 test "a log may have no samples, but it needs its header" {

@@ -5,7 +5,7 @@ import server/private_rows { Private }
 import ./access { Viewer }
 import ./plan { MetresPerSecond, Plan, StationName }
 import ./state { Run, Status }
-import ./track { Passage, Segment, Track, Unseen }
+import ./track { is_speed_between, Passage, Segment, Track, Unseen }
 
 // A run as it is in a list.
 pub data RunSummary is Json { id: Text, operator: Text, title: Text, status: Text }
@@ -24,6 +24,20 @@ data Report { passages: List<PassageView>, segments: List<SegmentView>, unseen: 
 data PassageView { station: Text, distance_m: Int, at: Moment }
 data SegmentView { from: Text, to: Text, speed_m_per_s: MetresPerSecond }
 data UnseenView { station: Text, distance_m: Int, steps_rejected: Int }
+
+// Whether the report has all that the track does, in its order, and nothing else.
+spec fn Report.shows(self, track: Track) -> Bool {
+  @passages.map(each => (each.station, each.distance_m, each.at))
+      == track.passages.map(each => (each.station, each.distance_m, each.at))
+    and @unseen.map(each => (each.station, each.distance_m, each.steps_rejected))
+      == track.unseen.map(each => (each.station, each.distance_m, each.steps_rejected))
+    and @segments.size == max(track.passages.size - 1, 0)
+    and every i, segment in @segments {
+      segment.from == track.passages[i].station
+        and segment.to == track.passages[i + 1].station
+        and is_speed_between(segment.speed_m_per_s, track.passages[i], track.passages[i + 1])
+    }
+}
 
 fn report_of(track: Track) -> Report {
   Report {
@@ -56,6 +70,13 @@ pub fn summary(viewer: Viewer, id: Str, stored: Private<Run>) -> RunSummary? {
 }
 
 pub fn view(id: Str, operator: Str, run: Run) -> RunView {
+  claim result.plan == run.plan
+  claim if run.status is :finished(track) {
+    result.report is some(report) and report.shows(track)
+  } else {
+    result.report is none
+  }
+
   RunView {
     id,
     operator,

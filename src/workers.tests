@@ -22,6 +22,25 @@ test "a report lists the passages, each segment's speed and the stations where t
   })
 }
 
+test "a passage is sent to the microsecond, and windows count samples, however far apart" {
+  log = """
+    time,upstream_mbar,downstream_mbar
+    1969-01-01T00:00:00Z,0,0
+    1969-12-01T00:00:00Z,0,0
+    1970-01-01T00:10:00.000001Z,0,0
+    1970-01-01T00:10:00.000002Z,0,-100
+    1970-01-01T00:10:00.000003Z,0,-100
+    1980-01-01T00:00:00Z,0,-100
+    """
+
+  with_server(() => {
+    ann = sign_up("ann")
+    run = prepare_run(ann)
+    _ = ann.put("{run}/logs/b", log, :text)
+    expect replay_run(ann, run).text_at("report.passages.1.at") == "1970-01-01T00:10:00.000002Z"
+  })
+}
+
 // Each log's rise is 300 mbar, and has five samples on each side.
 test "a replay uses the run's window and hold, and each station's own threshold" {
   (window_samples, hold_samples, threshold_at_b, seen) =
