@@ -1,6 +1,8 @@
 import tasks
-import server/scenarios { anonymous, kill, start }
-import ./clients { create_run, log_in, prepare_run, sign_up, with_server }
+import server/scenarios {
+  TestClient, anonymous, becomes_true, count_files_containing, kill, start, wait,
+}
+import ./clients { create_run, log_in, prepare_run, replay_run, sign_up, with_server }
 import ./fixtures { log_with_step, three_stations }
 
 with scenarios
@@ -95,4 +97,127 @@ test "of two starts only one succeeds, and an upload that races them is either i
       == log_with_step(if statuses[0] == 204 { 1000 } else { 900 })
     expect ann.put("{run}/logs/c", "", :text).text_at("error") == "started"
   })
+}
+
+test "an operator who leaves takes their runs, logs and results, and nobody else's" {
+  with_server(() => {
+    (ann, bo, control) = (sign_up("ann"), sign_up("bo"), log_in("control"))
+    (anns, bos) = (prepare_run(ann), replay_run(bo, prepare_run(bo)))
+    _ = ann.put("{anns}/logs/a", "ann's log", :text)
+    _ = replay_run(ann, anns)
+    expect count_files_containing("ann's log") == 1
+
+    expect ann.delete("/me").status() == 204
+    expect becomes_true(1m, () => count_files_containing("ann's log") == 0)
+    expect control.get(anns).status() == 404
+    expect control.get("/results").json_at("runs") == "[{bos.body}]"
+  })
+}
+
+type Operator = ann | bo
+type Write = upload_good_log | upload_bad_log | start | delete
+
+// There are three runs, and each begins as a draft that has all its logs. The last is Bo's.
+type RunNumber = Int where 0 <= it < 3
+type Action = send(Operator, Write, RunNumber) | crash
+type Actions = List<Action> where it.size <= 20
+
+// A job ends before the next action, so no run here is queued.
+type ModelStatus = draft | finished | failed | deleted
+
+data ModelRun {
+  path: Text,
+  owner: Operator,
+  has_bad_log: Bool = false,
+  status: ModelStatus = :draft,
+}
+
+data Model { runs: List<ModelRun>, ended: List<RunNumber> = [] }
+
+// Returns the status that the write should get.
+fn Model.apply(edit self, operator: Operator, write: Write, number: RunNumber) -> Int {
+  edit run = @runs[number]
+  if run.owner != operator or run.status is :deleted { return 404 }
+  if run.status is :finished and write is not :delete { return 409 }
+  match write {
+    :upload_good_log | :upload_bad_log => run.has_bad_log = write is :upload_bad_log
+    :start => {
+      run.status = if run.has_bad_log { :failed } else { :finished }
+      @ended = @ended.filter(other => other != number) + [number]
+    }
+    :delete => run.status = :deleted
+  }
+
+  if write is :start { 202 } else { 204 }
+}
+
+fn send(client: TestClient, write: Write, run: Str) -> Int {
+  match write {
+    :upload_good_log => client.put("{run}/logs/b", log_with_step(600), :text).status()
+    :upload_bad_log => client.put("{run}/logs/b", "not a log", :text).status()
+    :start => client.post("{run}/start", "").status()
+    :delete => client.delete(run).status()
+  }
+}
+
+// Expects the page to have just those of these runs that still exist and that the client may see.
+fn expect_listed(client: TestClient, page: Str, runs: [ModelRun]) {
+  reply = client.get(page)
+  listed = List.filled_by(reply.int_at("runs.size"), i => {
+    "/runs/{reply.text_at("runs.{i}.id")} {reply.text_at("runs.{i}.status")}"
+  })
+
+  visible = runs.filter(run => client.name == "control" or client.name == run.owner.name)
+  expect listed
+    == visible.filter(run => run.status is not :deleted).map(run => "{run.path} {run.status.name}")
+}
+
+fn expect_same_as_model(actions: [Action]) {
+  with_server(() => {
+    clients = [sign_up("ann"), sign_up("bo"), log_in("control")]
+    var model = Model {
+      runs: [Operator.ann, :ann, :bo].map(owner => ModelRun {
+        path: prepare_run(clients[Int(owner)]),
+        owner,
+      }),
+    }
+
+    for action in actions {
+      match action {
+        :send(operator, write, number) => {
+          status = send(clients[Int(operator)], write, model.runs[number].path)
+          expect status == model.apply(operator, write, number)
+        }
+        :crash => {
+          kill()
+          start([])
+        }
+      }
+
+      wait(1s)
+      for client in clients {
+        expect_listed(client, "/runs", model.runs.reversed())
+        expect_listed(client, "/results", model.ended.map(number => model.runs[number]))
+      }
+    }
+  })
+}
+
+test "the runs and the results agree with a plain list" (actions: Actions) {
+  set_time_limit(5m)
+  expect_same_as_model(actions)
+}
+
+test "a run that ends again moves to the end of the results, and leaves them when it's deleted" {
+  expect_same_as_model([
+    :send(:ann, :upload_bad_log, 0),
+    :send(:ann, :start, 0),
+    :send(:ann, :start, 1),
+    :send(:ann, :start, 0),
+    :send(:bo, :start, 2),
+    :send(:ann, :upload_good_log, 0),
+    :send(:ann, :start, 0),
+    :send(:ann, :upload_bad_log, 0),
+    :send(:ann, :delete, 1),
+  ])
 }
