@@ -53,7 +53,6 @@ pub fn Detector.find_steps(self, samples: [Sample]) -> List<Size> {
   var steps = List<Size>(), was_raised = false
   for at in 0..samples.size {
     invariant was_raised == @is_raised(samples, at - 1)
-    invariant every step in steps { step < at and @is_step(samples, step) }
     invariant steps.map(step => Int(step))
       == range_list(0, at).filter(step => @is_step(samples, step))
 
