@@ -44,6 +44,9 @@ pub fn run_for_worker(_server: Operator, stored: Private<Run>) -> Run? {
 // Returns a run that this change may edit. Any other gets 404, as if it didn't exist.
 pub fn own_run(state: State, tx: Tx, id: Str) -> Run {
   claim succeeds == (state.runs.row(id)?.owner == tx.user_id)
+  claim if succeeds {
+    state.runs.row(id) is some(stored) and stored.read(private_rows.read_as(stored.owner)) == result
+  }
 
   error.found(error.found(state.runs.get(id)).read(private_rows.read_as(tx.user_id)))
 }
@@ -51,6 +54,7 @@ pub fn own_run(state: State, tx: Tx, id: Str) -> Run {
 // Like `own_run`, but gives 409 for a run that's queued or finished.
 pub fn own_open_run(state: State, tx: Tx, id: Str) -> Run {
   claim succeeds == (own_run(state, tx, id) returns own and own.status is :draft | :failed(_))
+  claim if succeeds { result == own_run(state, tx, id) }
 
   run = own_run(state, tx, id)
   if not run.is_open() {
