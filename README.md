@@ -66,23 +66,51 @@ A run has up to 200 stations and 1 GiB of logs, each of up to 32 MiB. A window o
 1,000 samples. An operator may keep 10,000 runs, 100,000 logs and 64 GiB.
 
 ## What's proved
+The proofs are about calls that return, and trust Stet's libraries, such as the store.
+
+**A report**
 - Passages increase strictly in distance and in time. The speed between consecutive ones is within
   the run's bounds, both exactly and as it's rounded for the report.
-- Given a station's samples, the detector finds every step as defined above, and no other.
-- A report names each of the run's stations exactly once, with one passage or as unseen.
-- Given a station's steps, its passage is the first that fits the passage before, and it's unseen
-  only if none does.
+- A passage's time is that of a step, as defined above, in that station's own log, under its own
+  threshold and the run's window and hold.
+- It's the earliest such step that fits the nearest passage before it on the line. A station is
+  unseen only if none fits, and then all of its steps count as rejected.
+- A report names each of its plan's stations exactly once, at its distance, and names no other.
+- Each segment joins two consecutive passages. Its speed is their distance over their time, to the
+  nearest 0.001 m/s, with halves rounded up.
 - A log that's accepted has strictly increasing times.
-- No route or job changes one operator's run on behalf of another. A queued run keeps its plan and
-  logs, and a finished run never changes, though it can be deleted.
-- The code that shows runs can read one only for its operator or the control room. This trusts
-  sign-in.
+
+These begin at the samples that are read from a log, and end at the record that's sent as JSON.
+
+**A run,** for every route and job
+- Nothing changes one operator's run on behalf of another.
+- A run begins as a draft, and its plan never changes. It's queued only with a log for each station,
+  so the job never looks for one that's missing.
+- A queued run keeps its logs, and can only finish, fail or be deleted. A finished run never
+  changes, though it can be deleted.
+- `Run.with_status`, which is how a run gets a report, is only given the one that replaying that run
+  returned. That its plan and logs are still the same is checked each time that a job saves one.
+
+**Who can see a run**
+- The code that shows runs can read one only for its operator or the control room.
+- Showing, starting or deleting a run, or uploading or downloading a log, has the same outcome as if
+  another operator's run didn't exist. That's proved of the lookup that each of those routes makes
+  (src/privacy.stet), and says nothing of timing.
+- The lookup for a start accepts an operator's own draft or failed run whenever it has all its logs.
+
+These trust sign-in, and each route to pass its real caller to its lookup.
 
 ## What's only tested
-- Reading a log's values, giving the detector each station's own log and settings, visiting the
-  stations in order of distance, the speeds' values, and writing the report as JSON.
+- Reading a log's bytes from the disk, reading its values from CSV, and writing a report as JSON.
 - A started run finishes despite crashes, power losses, and a full or faulty disk.
 - Operators take turns at the four workers. A job that has begun runs to its end, so a run may wait
   for one of those, but not for a backlog. The largest takes about 10 s, or 30 s for the worst logs.
-- The live feed gives each ended run once, and only to those who may see it.
-- The limits on sizes and counts are checked at run time.
+- /runs and /results list the right runs in the right order, and the live feed gives each ended run
+  once.
+- No reply or event tells another operator of a run, its uploads, its job or its result. For /runs,
+  /results and /events, that's all there is to rule out a leak through a count or a position.
+- An operator who leaves takes their runs and logs with them.
+
+## What's checked at run time
+The limits on sizes and counts. Tests go just past those on stations, on a log's size, on a run's
+logs and on an operator's runs. None reaches an operator's 100,000 logs or 64 GiB.
