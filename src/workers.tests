@@ -1,7 +1,8 @@
 import json
 import tasks
 import server/scenarios {
-  TestClient, becomes_true, checkpoint, kill, send_sigterm, set_disk_fault, start, wait,
+  TestClient, becomes_true, checkpoint, kill, main_host, remove_file, send_sigterm, set_disk_fault,
+  start, wait,
 }
 import ./clients { prepare_run, replay_run, replayed, sign_up, with_server }
 import ./fixtures { log_with_step, three_stations }
@@ -182,5 +183,32 @@ test "a job that's stopped for memory doesn't fail its run, or leave it queued" 
     // The request may have been what was stopped.
     if ann.get(run).text_at("status") == "draft" { _ = ann.post("{run}/start", "") }
     expect replayed(ann, run).int_at("report.passages.size") == 3
+  })
+}
+
+// Returns where the server keeps the log that has this text.
+fn path_of(log: Str) -> Text {
+  main_host().edit_disk(disk => {
+    [path] = disk.files.keys().filter(path => disk.files[path].starts_with(log)) else {
+      panic("one file has the log")
+    }
+
+    path
+  })
+}
+
+test "a run whose log has been lost from the disk fails, and finishes once it's uploaded again" {
+  with_server(() => {
+    ann = sign_up("ann")
+    run = prepare_run(ann)
+    remove_file(path_of(log_with_step(600)))
+
+    failed = replay_run(ann, run)
+    expect failed.text_at("status") == "failed"
+    expect failed.text_at("problem")
+      == "The server couldn't read its copy of the log of b. Upload it again."
+
+    expect ann.put("{run}/logs/b", log_with_step(600), :text).status() == 204
+    expect replay_run(ann, run).int_at("report.passages.size") == 3
   })
 }
