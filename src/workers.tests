@@ -1,4 +1,5 @@
 import json
+import system { FakeDisk }
 import tasks
 import server/scenarios {
   TestClient, becomes_true, checkpoint, kill, main_host, remove_file, send_sigterm, set_disk_fault,
@@ -209,6 +210,50 @@ test "a run whose log has been lost from the disk fails, and finishes once it's 
       == "The server couldn't read its copy of the log of b. Upload it again."
 
     expect ann.put("{run}/logs/b", log_with_step(600), :text).status() == 204
+    expect replay_run(ann, run).int_at("report.passages.size") == 3
+  })
+}
+
+// What can happen to a file, and not pass by itself.
+type Damage = lost | unreadable | cut_short(Percent) | bit_flipped(Percent) | lengthened
+type Percent = Int where 0 <= it < 100
+type StationNumber = Int where 0 <= it < 3
+
+fn Damage.apply(self, edit disk: FakeDisk, path: Str, log_size: Int) {
+  match self {
+    :lost => _ = disk.files.swap_remove(path)
+    :unreadable => disk.denied.push(path)
+    :cut_short(percent) => disk.files[path].truncate(log_size * percent / 100)
+    :bit_flipped(percent) => disk.files[path][log_size * percent / 100] ^= 1
+    :lengthened => disk.files[path].push('\n')
+  }
+}
+
+test "whatever has become of a log, its run fails and names it, and is then left alone" (
+  damage: Damage,
+  number: StationNumber,
+  is_restarted: Bool,
+) {
+  set_time_limit(5m)
+  with_server(() => {
+    (ann, steps) = (sign_up("ann"), [100, 600, 900])
+    (run, station, log) =
+      (prepare_run(ann, steps), ["a", "b", "c"][number], log_with_step(steps[number]))
+    path = path_of(log)
+    main_host().edit_disk(disk => damage.apply(edit disk, path, log.size))
+
+    expect ann.post("{run}/start", "").status() == 202
+    if is_restarted {
+      kill()
+      start([])
+    }
+
+    expect replayed(ann, run).text_at("problem").contains("the log of {station}.")
+    since = checkpoint()
+    wait(1m)
+    expect not since.was_logged("replay")
+
+    expect ann.put("{run}/logs/{station}", log, :text).status() == 204
     expect replay_run(ann, run).int_at("report.passages.size") == 3
   })
 }
