@@ -39,8 +39,10 @@
 - A log is parsed by the job, and not as it's uploaded. One bad row fails the run, whose `problem`
   names the station and the line. A failed run's logs can be replaced, and it can be started again.
 - A plan can't be edited, and a finished run can't be started again. Other settings take a new run.
-- A run shows as `queued` while it's being replayed. If the disk or memory is short, it stays queued
-  and is tried again.
+- A run shows as `queued` while it's being replayed. If the disk is full, it stays queued until its
+  report can be saved.
+- If a log can't be read from the disk, or memory runs out, the replay is tried up to 30 more times,
+  a second or more apart. Then the run fails, and its `problem` names any log to upload again.
 - A run may be deleted in any status.
 - /results has the runs that have ended as they are now, so it leaves out one that has since been
   deleted or queued again. A `changed` event may then bring nothing new.

@@ -102,7 +102,8 @@ These trust sign-in, and each route to pass its real caller to its lookup.
 
 ## What's only tested
 - Reading a log's bytes from the disk, reading its values from CSV, and writing a report as JSON.
-- A started run finishes despite crashes, power losses, and a full or faulty disk.
+- A started run finishes despite crashes, power losses, a full disk or a passing fault. If one of its
+  logs has been lost or damaged on the disk, it fails, and names the log.
 - Operators take turns at the four workers. A job that has begun runs to its end, so a run may wait
   for one of those, but not for a backlog. The largest takes about 10 s, or 30 s for the worst logs.
 - /runs and /results list the right runs in the right order, and the live feed gives each ended run

@@ -4,10 +4,14 @@ import error
 import server/attachments
 import server/blobs
 import ./detector { Detector }
-import ./plan { Plan, Station }
+import ./plan { Plan, Station, StationName }
 import ./pressure_log { BadLog }
 import ./state { database, Run }
 import ./track { Track }
+
+// The server couldn't read its copy of a log. The cause doesn't say whether that will pass, since a
+// lost or damaged file gets the same status as a busy disk.
+pub data UnreadLog { station: StationName, cause: error.Error }
 
 // A station's detector has its own threshold, and the run's window and hold.
 spec fn detector_for(plan: Plan, station: Station) -> Detector {
@@ -27,8 +31,8 @@ spec fn are_steps_in_log(steps: [Moment], run: Run, station: Station) -> Bool {
   }
 }
 
-// Fails with a BadLog for the operator to mend, or with an Error if the server couldn't do the
-// work.
+// Fails with a BadLog for the operator to mend, or with an UnreadLog or an Error if the server
+// couldn't do the work.
 pub fn replay(run: Run) -> Track {
   proved require run.has_every_log()
   claim before read_steps(from, station) { from.logs.has(station.name) }
@@ -78,7 +82,8 @@ fn read_steps(run: Run, station: Station) -> List<Moment> {
     any read_file(_) returned log { pressure_log.parse(log) fails _ }
   }
 
-  log = read_file(run.logs.get(station.name) else panic("a run starts with all of its logs"))
+  file = run.logs.get(station.name) else panic("a run starts with all of its logs")
+  log = read_file(file) catch cause { fail UnreadLog { station: station.name, cause } }
 
   // This goes to a helper thread, so requests are served meanwhile.
   cores.compute(() => step_times(run.plan, station, log)) else fail error.new(503, "canceled")

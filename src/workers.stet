@@ -12,11 +12,17 @@ import server/saved_state { Operator }
 import server/work_queue
 import ./access
 import ./pressure_log { BadLog }
-import ./replay
+import ./replay { UnreadLog }
 import ./state { database, Run, State, Status }
 
 // One start of a run. If the run's status has changed since, the job has nothing to do.
-pub data Job { run_id: Text, owner: Text, status_id: Text }
+pub data Job { run_id: Text, owner: Text, status_id: Text, interruptions: Int = 0 }
+
+// A replay ran into trouble that may pass, as when memory is short or the disk can't be read.
+data Interrupted {}
+
+// Trouble that comes back this many times, a second or more apart, isn't going to pass.
+const max_interruptions = 30
 
 pub locked port Replays = work_queue.Queue<Job, ()>
 
@@ -67,7 +73,10 @@ fn work(server: Operator, job: Job) {
     if tasks.is_canceled() { return }
     Log.line("run {job.run_id} will be replayed again: {e}")
     _ = tasks.sleep(1s)
-    work_queue.add(Replays, job)
+
+    // A save that fails doesn't count, since the run's failure couldn't be saved either.
+    interruptions = job.interruptions + (if e is Interrupted {} { 1 } else { 0 })
+    work_queue.add(Replays, Job { ..job, interruptions })
   }
 }
 
@@ -80,8 +89,8 @@ fn waiting_run(state: State, server: Operator, job: Job) -> Run? {
   if is_waiting { run } else { none }
 }
 
-// Fails if the trouble should pass, as when memory is short or the disk can't be read just now.
-// Anything else, even a panic, fails the run, so that it doesn't stay queued for good.
+// Fails with Interrupted if the job should be tried again. Any other trouble, even a panic, fails
+// the run, so that it doesn't stay queued for good.
 fn status_after_replay(job: Job, run: Run) -> Status {
   proved require run.has_every_log()
   claim if succeeds { result is :finished(_) | :failed(_) }
@@ -90,8 +99,17 @@ fn status_after_replay(job: Job, run: Run) -> Status {
   :finished(tasks.isolated(() => replay.replay(run))) catch e {
     if e is BadLog { problem } { return :failed(problem) }
     Log.line("couldn't replay run {job.run_id}: {e}")
-    should_pass = e is error.Error { status: 503, .. } | tasks.StopReport { reason: :memory, .. }
-    if should_pass or tasks.is_canceled() { fail error.new(503, "the replay was interrupted") }
+    may_pass = e is UnreadLog(_)
+      | tasks.StopReport { reason: :memory, .. }
+      | error.Error { status: 503, .. }
+    if tasks.is_canceled() or (may_pass and job.interruptions < max_interruptions) {
+      fail Interrupted {}
+    }
+
+    if e is UnreadLog { station, .. } {
+      return :failed("The server couldn't read its copy of the log of {station}. Upload it again.")
+    }
+
     :failed("The server couldn't replay this run. Start it again.")
   }
 }

@@ -172,6 +172,20 @@ test "a read that fails once doesn't fail a run" {
   })
 }
 
+test "a log that can't be read for 20 s doesn't fail its run" {
+  with_server(() => {
+    ann = sign_up("ann")
+    (run, path) = (prepare_run(ann), path_of(log_with_step(600)))
+    main_host().edit_disk(disk => disk.denied.push(path))
+    expect ann.post("{run}/start", "").status() == 202
+
+    wait(20s)
+    expect ann.get(run).text_at("status") == "queued"
+    main_host().edit_disk(disk => disk.denied.clear())
+    expect replayed(ann, run).int_at("report.passages.size") == 3
+  })
+}
+
 test "a job that's stopped for memory doesn't fail its run, or leave it queued" {
   with_server(() => {
     ann = sign_up("ann")
