@@ -1,9 +1,10 @@
 import tasks
 import server/scenarios {
-  TestClient, anonymous, becomes_true, count_files_containing, kill, start, wait,
+  TestClient, anonymous, becomes_true, checkpoint, count_files_containing, kill, start, wait,
 }
 import ./clients { create_run, log_in, prepare_run, replay_run, sign_up, with_server }
 import ./fixtures { log_with_step, three_stations }
+import ./plan { max_stations, Plan, Station }
 
 with scenarios
 
@@ -111,6 +112,28 @@ test "an operator who leaves takes their runs, logs and results, and nobody else
     expect becomes_true(1m, () => count_files_containing("ann's log") == 0)
     expect control.get(anns).status() == 404
     expect control.get("/results").json_at("runs") == "[{bos.body}]"
+  })
+}
+
+// The store logs a warning for a change that's large enough to hold up other writers.
+test "an operator who has thousands of logs can leave without holding up everyone else" {
+  set_time_limit(5m)
+  stations =
+    List.filled_by(max_stations, i => Station { name: "s{i}", distance_m: i, threshold_mbar: 1 })
+  plan = json.encode(Plan { ..three_stations(), stations })
+  with_server(() => {
+    (ann, control) = (sign_up("ann"), log_in("control"))
+    for _ in 0..15 {
+      run = "/runs/{ann.post("/runs", plan).text_at("id")}"
+      for station in stations {
+        expect ann.put("{run}/logs/{station.name}", "", :text).status() == 204
+      }
+    }
+
+    since = checkpoint()
+    expect ann.delete("/me").status() == 204
+    expect becomes_true(1m, () => control.get("/runs").int_at("runs.size") == 0)
+    expect not since.was_logged("can make other changes wait")
   })
 }
 
