@@ -44,6 +44,8 @@
 - If a log can't be read from the disk, or memory runs out, the replay is tried up to 30 more times,
   a second or more apart. Then the run fails, and its `problem` names any log to upload again.
 - A run may be deleted in any status.
+- After an operator leaves, their runs go a few at a time, so the control room may see some of them
+  for a little longer.
 - /results has the runs that have ended as they are now, so it leaves out one that has since been
   deleted or queued again. A `changed` event may then bring nothing new.
 - Someone else's run gets 404, as if it didn't exist. So does the control room if it tries to change

@@ -15,7 +15,9 @@ pub fn add_routes(edit router: http.Router<Text>) {
     group.write("DELETE /me", leave)
   })
 
-  members.on_removed(edit router, database, State.remove_member)
+  database.background(edit router, server => {
+    members.clean_up_removed(server, database, State.remove_some_runs)
+  })
 }
 
 // server/members limits the rate of these two itself.

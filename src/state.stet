@@ -105,10 +105,16 @@ pub fn State.save_status(edit self, edit tx: Tx, id: Str, take run: Run) {
   @runs.put(id, Private(tx.user_id, Run { ..run, status_id }))
 }
 
-// Deletes the runs of an operator who has left. The library calls it as that operator.
-pub fn State.remove_member(edit self, edit tx: Tx, _member_id: Str) {
+// Other writers wait for a change, and each of a run's 200 logs adds a few rows to it.
+const runs_removed_at_once = 5
+
+// Deletes a few of the runs of an operator who has left, and returns whether any remain. The
+// library calls it as that operator, until none do.
+pub fn State.remove_some_runs(edit self, edit tx: Tx, _member_id: Str) -> Bool {
   State { runs: _ } = self  // A new table won't compile until it's listed here.
-  for id in @runs.all_with_key(it => it.operator, tx.user_id).keys() { @runs.remove(id) }
+  batch = @runs.all_with_key(it => it.operator, tx.user_id).limit(runs_removed_at_once).keys()
+  for id in batch { @runs.remove(id) }
+  @runs.count_by(it => it.operator, tx.user_id) > 0
 }
 
 pub State is saved_state.Stored {

@@ -94,7 +94,11 @@ test "an operator has at most 10,000 runs" {
 
 test "a removed operator's runs are deleted, and nobody else's are" {
   var state = State {}, tx = saved_state.fake_tx("ann", Moment.epoch())
-  for number, owner in ["ann", "bo"] { add_run(edit state, owner, number) }
-  state.remove_member(edit tx, "ann")
+  add_run(edit state, "bo", 1)
+  for i in 0..each(0, 1, runs_removed_at_once, runs_removed_at_once + 1, 23) {
+    add_run(edit state, "ann", 2 + i)
+  }
+
+  while state.remove_some_runs(edit tx, "ann") {}
   expect state.runs.all().keys() == ["1"]
 }
