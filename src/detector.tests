@@ -33,3 +33,7 @@ test "a step needs a whole window on each side" {
   expect steps([0, 0, 120, 120, 120, 120]) == []
   expect steps([0, 0, 0, 900, 900]) == []
 }
+
+test "a rise in a log's first window isn't reported later, where nothing happened" {
+  expect steps([0, 0, 900, 900, 900, 900, 900]) == []
+}
