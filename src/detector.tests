@@ -37,3 +37,19 @@ test "a step needs a whole window on each side" {
 test "a rise in a log's first window isn't reported later, where nothing happened" {
   expect steps([0, 0, 900, 900, 900, 900, 900]) == []
 }
+
+type Length = Int where 1 <= it <= 12
+type Height = Int where 0 <= it <= 2000
+
+// The harm: the pig is given a time at which it didn't pass.
+test "a clean rise is reported at its own sample if the log has room to test it, and nowhere else" (
+  before: Length,
+  after: Length,
+  window: Length,
+  hold: Length,
+  height: Height,
+) {
+  levels = List.filled_by(before + after, i => Millibars(if i < before { 50 } else { 50 + height }))
+  is_found = height >= 100 and before >= window and after >= max(window, hold)
+  expect steps(levels, window, hold) == if is_found { [before] } else { [] }
+}
