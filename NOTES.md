@@ -30,7 +30,7 @@
 - Speed bounds have up to three decimals, and include their ends. A speed is tested exactly, and is
   then shown to the nearest 0.001 m/s, with halves rounded up.
 - Only a rise in the differential is a step. It needs a whole window of samples on each side, so one
-  at the very end of a log is missed, and one in its first window is missed or timed late.
+  at the very start or end of a log is missed.
 - A log's times are kept to the microsecond. Finer digits are dropped, so two samples in the same
   microsecond fail the run.
 - Windows count samples, whatever the gaps in time between them.

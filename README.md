@@ -60,7 +60,8 @@ A log is CSV with the columns `time` (RFC 3339, strictly increasing), `upstream_
 `downstream_mbar` (whole numbers). The differential is upstream less downstream. A sample is raised
 if the mean of the `window_samples` from it on, and each of the `hold_samples` from it on, is at
 least `threshold_mbar` above the mean of the `window_samples` before it. A step is a raised sample
-that follows one that isn't.
+that follows one that isn't. The first window's samples can't be tested, so the one just after them
+isn't a step if the last of them is already the threshold above their mean.
 
 A run has up to 200 stations and 1 GiB of logs, each of up to 32 MiB. A window or a hold is 1 to
 1,000 samples. An operator may keep 10,000 runs, 100,000 logs and 64 GiB.

@@ -21,10 +21,20 @@ pub spec fn Detector.is_raised(self, samples: [Sample], at: Int) -> Bool {
     and every i in at..at + @hold { samples[i].differential * @window >= level }
 }
 
+// Whether the log's first window already ends at least the threshold above its own mean. None of
+// its samples can be tested, so the next one would otherwise be taken for the start of that rise.
+spec fn Detector.rose_in_first_window(self, samples: [Sample]) -> Bool {
+  @window <= samples.size
+    and samples[@window - 1].differential * @window
+      >= total(samples, 0, @window) + @threshold * @window
+}
+
 // A large rise stays above its moving baseline for several samples. Only the first is a step, or a
 // rise that came too early for the pig could be accepted a few samples later.
 pub spec fn Detector.is_step(self, samples: [Sample], at: Int) -> Bool {
-  @is_raised(samples, at) and not @is_raised(samples, at - 1)
+  @is_raised(samples, at)
+    and not @is_raised(samples, at - 1)
+    and not (at == @window and @rose_in_first_window(samples))
 }
 
 // The times of all the steps, in the samples' order.
@@ -57,7 +67,8 @@ pub fn Detector.find_steps(self, samples: [Sample]) -> List<Size> {
       == range_list(0, at).filter(step => @is_step(samples, step))
 
     is_raised = @test_sample(samples, totals, at)
-    if is_raised and not was_raised { steps.push(at) }
+    began_earlier = was_raised or (at == @window and @test_first_window(samples, totals))
+    if is_raised and not began_earlier { steps.push(at) }
     was_raised = is_raised
   }
 
@@ -87,6 +98,13 @@ fn Detector.test_sample(self, samples: [Sample], totals: [Int], at: Size) -> Boo
   level = totals[at] - totals[at - @window] + @threshold * @window
   totals[at + @window] - totals[at] >= level
     and samples[at..at + @hold].all(sample => sample.differential * @window >= level)
+}
+
+fn Detector.test_first_window(self, samples: [Sample], totals: [Int]) -> Bool {
+  proved require are_running_totals(totals, samples) and @window <= samples.size
+  claim result == @rose_in_first_window(samples)
+
+  samples[@window - 1].differential * @window >= totals[@window] + @threshold * @window
 }
 
 // The harm: a difference that's under the threshold is never rounded up into a step. It reaches the

@@ -121,5 +121,9 @@ fn step_times(plan: Plan, station: Station, log: [u8]) -> List<Moment> {
     threshold: station.threshold_mbar,
   }
 
+  prove every j in 0..samples.size {
+    every i in 0..j { samples[i].at < samples[j].at }
+  }
+
   detector.find_steps(samples).map(position => samples[position].at)
 }
