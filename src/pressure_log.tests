@@ -67,6 +67,16 @@ test "a bad row is refused with its line" {
   expect problem_in("{header}{row}\n").ends_with(", on line 2")
 }
 
+test "a time is refused if a report couldn't write it in RFC 3339, which has four digits for a year" {
+  (outside, inside) = each(
+    ("0000-01-01T00:59:59+01:00", "0000-01-01T01:00:00+01:00"),
+    ("9999-12-31T23:00:00-01:00", "9999-12-31T22:59:59.999999-01:00"),
+  )
+
+  expect problem_in("{header}{outside},1,1\n").ends_with(", on line 2")
+  expect parse("{header}{inside},1,1\n").map(sample => some(sample.at)) == [time.parse(inside)]
+}
+
 test "any bytes after the header are read or refused, without a panic" (rest: List<u8>) {
   _ = problem_in(concat([header, rest]))
 }
