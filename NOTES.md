@@ -32,7 +32,7 @@
 - Only a rise in the differential is a step. It needs a whole window of samples on each side, so one
   at the very start or end of a log is missed.
 - A log's times are kept to the microsecond. Finer digits are dropped, so two samples in the same
-  microsecond fail the run.
+  microsecond fail the run. So does a time that's outside the years 0 to 9999 in UTC.
 - Windows count samples, whatever the gaps in time between them.
 - An unseen station's `steps_rejected` counts its steps, none of which fitted the passage before.
 - A station whose logger was off needs a log with only the header, and is reported unseen.

@@ -3,11 +3,13 @@
 //     time,upstream_mbar,downstream_mbar
 //     2027-01-07T06:00:00Z,42150,42100
 import csv
+import time { Timestamp }
 import ./detector { Sample }
 
 type Pressure = Int where -10_000_000 <= it <= 10_000_000
 
-data Row is csv.Csv { time: Moment, upstream_mbar: Pressure, downstream_mbar: Pressure }
+// Unlike a Moment, a Timestamp is always in the years 0 to 9999, which a report can write.
+data Row is csv.Csv { time: Timestamp, upstream_mbar: Pressure, downstream_mbar: Pressure }
 
 // What's wrong with a log, in words for its operator.
 pub data BadLog { problem: Text }
@@ -27,11 +29,12 @@ pub fn parse(bytes: [u8]) -> List<Sample> {
 
   var samples = List<Sample>()
   while next_row(edit reader) is some(row) {
-    if samples.last() is some(last) and row.time <= last.at {
+    at = row.time.moment()
+    if samples.last() is some(last) and at <= last.at {
       fail BadLog { problem: "the time isn't after the one before, on line {reader.line}" }
     }
 
-    samples.push(Sample { at: row.time, differential: row.upstream_mbar - row.downstream_mbar })
+    samples.push(Sample { at, differential: row.upstream_mbar - row.downstream_mbar })
   }
 
   samples
