@@ -1,6 +1,20 @@
 # Notes
 
 ## Open questions
+- **Should one noisy rise count as one step?** Here it can count as several. As the window before
+  catches up with a rise, noise can take a sample under the threshold and the next one over it
+  again. A rise of 300 mbar, with noise of ±20, a threshold of 100 and a window of 60, did that in
+  39 of 100 logs with a hold of 1, and in 8 with a hold of 5. It inflates `steps_rejected`, and a
+  rise that was up to a window too soon for the pig can be accepted at the later time. Ignoring
+  steps for a window after each raised sample would end that, but would hide a pig that closely
+  follows another rise.
+- **Should anyone be able to join?** Here anyone who can reach the service may, and the quotas are
+  for each account. One account's 10,000 plans can take 250 MB of memory and its logs 64 GiB of
+  disk, and once either is full, nobody can add a run. The alternative is that the control room
+  invites them.
+- **How long may a run wait for a worker?** Here one operator may have all four, and a job isn't
+  interrupted, so another's run can wait about 30 s behind the largest. Keeping a worker free would
+  end that wait, but slow a lone backlog by a quarter.
 - **What does a passage follow when the previous station didn't see the pig?** Here it follows the
   last passage that was accepted, so one dead sensor doesn't lose the rest of the line.
 - **Which step is the pig, when several would do?** Here it's the earliest that fits, and the choice
@@ -12,7 +26,8 @@
 - **Is a sample in the window after it?** Here it is, so a passage has the time of the first raised
   sample.
 - **Whose is the control room?** Here there is one for the whole service, which sees every
-  operator's runs and can change none of them. Operators see only their own.
+  operator's runs and can change none of them. Operators see only their own. It's shown an
+  operator's id, and has no way to look up their name.
 
 ## Rules that must always hold
 1. A pig never goes backward: accepted passages increase strictly in both distance and time.
@@ -25,7 +40,6 @@
 7. No other operator can see or change my runs.
 
 ## Other rules
-- Anyone who can reach the service may join as an operator.
 - Distances are whole metres, and two stations of a run can't share a distance or a name.
 - Speed bounds have up to three decimals, and include their ends. A speed is tested exactly, and is
   then shown to the nearest 0.001 m/s, with halves rounded up.
@@ -33,6 +47,9 @@
   at the very start or end of a log is missed.
 - A log's times are kept to the microsecond. Finer digits are dropped, so two samples in the same
   microsecond fail the run. So does a time that's outside the years 0 to 9999 in UTC.
+- A log's other columns are ignored, but the whole log has to be UTF-8, and two columns can't have
+  the same name. Its last row needs no line end, so a file that was cut in the middle of its last
+  number is read as it stands.
 - Windows count samples, whatever the gaps in time between them.
 - An unseen station's `steps_rejected` counts its steps, none of which fitted the passage before.
 - A station whose logger was off needs a log with only the header, and is reported unseen.
@@ -48,6 +65,7 @@
   for a little longer.
 - /results has the runs that have ended as they are now, so it leaves out one that has since been
   deleted or queued again. A `changed` event may then bring nothing new.
+- An open /events stream outlasts a logout by up to 30 s. Its events carry nothing about a run.
 - Someone else's run gets 404, as if it didn't exist. So does the control room if it tries to change
   one.
 - If the control room deletes its account, the server has to be started with a new name for it.

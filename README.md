@@ -81,7 +81,8 @@ The proofs are about calls that return, and trust Stet's libraries, such as the 
   nearest 0.001 m/s, with halves rounded up.
 - A log that's accepted has strictly increasing times.
 
-These begin at the samples that are read from a log, and end at the record that's sent as JSON.
+These begin at the samples that are read from a log, and end at the record that's sent as JSON. They
+say that a report is right if there is one, and not that a run gets one.
 
 **A run,** for every route and job
 - Nothing changes one operator's run on behalf of another.
@@ -103,8 +104,10 @@ These trust sign-in, and each route to pass its real caller to its lookup.
 
 ## What's only tested
 - Reading a log's bytes from the disk, reading its values from CSV, and writing a report as JSON.
-- A started run finishes despite crashes, power losses, a full disk or a passing fault. If one of its
-  logs has been lost or damaged on the disk, it fails, and names the log.
+- A clean rise is reported at its own sample or not at all. A noisy one can count as several steps
+  (see NOTES.md).
+- A started run finishes despite crashes, power losses, a full disk or a passing fault. If one of
+  its logs has been lost or damaged on the disk, it fails, and names the log.
 - Operators take turns at the four workers. A job that has begun runs to its end, so a run may wait
   for one of those, but not for a backlog. The largest takes about 10 s, or 30 s for the worst logs.
 - /runs and /results list the right runs in the right order, and the live feed gives each ended run
