@@ -53,3 +53,7 @@ test "a clean rise is reported at its own sample if the log has room to test it,
   is_found = height >= 100 and before >= window and after >= max(window, hold)
   expect steps(levels, window, hold) == if is_found { [before] } else { [] }
 }
+
+test "a rise that dips as the window catches up with it is one step" {
+  expect steps(List.filled(8, 0) + [300, 170] + List.filled(14, 300), window: 4, hold: 1) == [8]
+}

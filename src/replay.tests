@@ -1,0 +1,103 @@
+// What a report says of a rise that's noisy, or that closely follows another.
+import json
+import time
+import server/scenarios { Reply }
+import ./clients { replay_run, sign_up, with_server }
+import ./plan { Metres, SpeedBounds }
+
+with scenarios
+
+// A log of a sample every ten seconds from 06:00. Each stretch is a differential and its count.
+fn log_of(stretches: [(Int, Size)]) -> Text {
+  start = time.parse("2027-01-07T06:00:00Z") else panic("that's a time")
+  var log = "time,upstream_mbar,downstream_mbar\n"
+  for i, differential in stretches.flat_map(((level, count)) => List.filled(count, level)) {
+    log.add("{time.format(start + 10s * i)},{42_000 + differential},42000\n")
+  }
+
+  log
+}
+
+// Replays these stations' logs with a window of 4, and a pig that goes at 1 to 4 m/s.
+fn replay_logs(logs: [(StationName, Metres, Text)]) -> Reply {
+  plan = Plan {
+    title: "north line",
+    speed_m_per_s: SpeedBounds { min: 1, max: 4 },
+    window_samples: 4,
+    hold_samples: 1,
+    stations: logs.map(((name, distance_m, _)) => Station {
+      name,
+      distance_m,
+      threshold_mbar: 100,
+    }),
+  }
+
+  ann = sign_up("ann")
+  run = "/runs/{ann.post("/runs", json.encode(plan)).text_at("id")}"
+  for (name, _, log) in logs {
+    expect ann.put("{run}/logs/{name}", log, :text).status() == 204
+  }
+
+  replay_run(ann, run)
+}
+
+// The pig is launched at 06:00:40.
+fn replay_valve(distance_m: Metres, stretches: [(Int, Size)]) -> Reply {
+  run = replay_logs([
+    ("launcher", 0, log_of([(0, 4), (300, 20)])),
+    ("valve", distance_m, log_of(stretches)),
+  ])
+
+  expect run.text_at("report.passages.0.at") == "2027-01-07T06:00:40.000Z"
+  run
+}
+
+fn expect_valve_unseen(run: Reply) {
+  expect run.int_at("report.passages.size") == 1 and run.json_at("report.segments") == "[]"
+  expect run.text_at("report.unseen.0.station") == "valve"
+  expect run.int_at("report.unseen.0.steps_rejected") == 1
+}
+
+const noisy_rise: List<(Int, Size)> = [(0, 8), (300, 1), (170, 1), (300, 14)]
+
+test "a noisy rise that's too soon for the pig is rejected once, and isn't accepted later" {
+  distance_m: Metres = each(200, 2000)
+  with_server(() => expect_valve_unseen(replay_valve(distance_m, noisy_rise)))
+}
+
+test "a noisy rise that fits is the passage, at its first sample" {
+  with_server(() => {
+    run = replay_valve(120, noisy_rise)
+    expect run.text_at("report.passages.1.at") == "2027-01-07T06:01:20.000Z"
+    expect run.json_at("report.segments.0.speed_m_per_s") == "3.000"
+  })
+}
+
+test "a second rise is no step if less than a window lies between it and a raised sample" {
+  with_server(() => expect_valve_unseen(replay_valve(200, [(0, 8), (300, 6), (600, 10)])))
+}
+
+test "a second rise is a step if a whole window lies between it and the last raised sample" {
+  with_server(() => {
+    run = replay_valve(200, [(0, 8), (300, 7), (600, 9)])
+    expect run.text_at("report.passages.1.at") == "2027-01-07T06:02:30.000Z"
+    expect run.json_at("report.segments.0.speed_m_per_s") == "1.818"
+  })
+}
+
+const early_rise: List<(Int, Size)> = [(0, 3), (300, 1), (150, 1), (300, 7)]
+
+test "a noisy rise that began in the first window has no step" {
+  with_server(() => {
+    run = replay_logs([("launcher", 0, log_of(early_rise))])
+    expect run.json_at("report.passages") == "[]"
+    expect run.int_at("report.unseen.0.steps_rejected") == 0
+  })
+}
+
+test "a rise in the first window doesn't hide one that comes well after it" {
+  with_server(() => {
+    run = replay_logs([("launcher", 0, log_of(early_rise + [(600, 4)]))])
+    expect run.text_at("report.passages.0.at") == "2027-01-07T06:02:00.000Z"
+  })
+}
