@@ -59,6 +59,11 @@ pub fn Detector.find_steps(self, samples: [Sample]) -> List<Size> {
 
   claim result.map(at => samples[at].at) == @step_times(samples)
 
+  // No step comes within a window after a raised sample.
+  claim every at in result {
+    every earlier in at - @window..at { not @is_raised(samples, earlier) }
+  }
+
   totals = running_totals(samples)
   var steps = List<Size>(), was_raised = false
   for at in 0..samples.size {
@@ -114,4 +119,41 @@ pub proof fn step_reaches_threshold(detector: Detector, samples: [Sample], at: I
   claim total(samples, at, detector.window).floor_div(detector.window)
       - total(samples, at - detector.window, detector.window).floor_div(detector.window)
     >= detector.threshold
+}
+
+// Whether the log is steady apart from one jump, at `jump`. On each side of that, no sample is as
+// much as the threshold above another.
+spec fn Detector.jumps_only_at(self, samples: [Sample], jump: Int) -> Bool {
+  every j in 0..samples.size {
+    every i in 0..j {
+      i < jump <= j or samples[j].differential - samples[i].differential < @threshold
+    }
+  }
+}
+
+// The harm: one rise never counts as two steps, so long as its noise is less than the threshold.
+pub proof fn one_rise_is_one_step(
+  detector: Detector,
+  samples: [Sample],
+  jump: Int,
+  step: Int,
+  other: Int,
+) {
+  require detector.jumps_only_at(samples, jump)
+  require detector.is_step(samples, step), detector.is_step(samples, other)
+  claim step == other
+
+  raised_soon_after_jump(detector, samples, jump, step)
+  raised_soon_after_jump(detector, samples, jump, other)
+}
+
+proof fn raised_soon_after_jump(detector: Detector, samples: [Sample], jump: Int, at: Int) {
+  require detector.jumps_only_at(samples, jump), detector.is_raised(samples, at)
+  claim jump <= at < jump + detector.window
+
+  // Anywhere else, the whole window before is on the same side of the jump, and so is too high.
+  if at < jump or at >= jump + detector.window {
+    lowest = samples[at].differential - detector.threshold + 1
+    sum_bounds(samples[at - detector.window..at], sample => sample.differential, lowest, 20_000_000)
+  }
 }

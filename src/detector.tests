@@ -1,3 +1,5 @@
+import random
+
 fn steps(levels: [Millibars], window: SampleCount = 3, hold: SampleCount = 2) -> List<Size> {
   samples = levels.map(differential => Sample { at: Moment.epoch(), differential })
   Detector { window, hold, threshold: 100 }.find_steps(samples)
@@ -56,4 +58,27 @@ test "a clean rise is reported at its own sample if the log has room to test it,
 
 test "a rise that dips as the window catches up with it is one step" {
   expect steps(List.filled(8, 0) + [300, 170] + List.filled(14, 300), window: 4, hold: 1) == [8]
+}
+
+type Window = Int where 1 <= it <= 60
+
+// The harm: one rise counts as several, and a later one of those is taken for the pig. Noise of up
+// to 49 mbar either way can't reach the threshold by itself, or hide the start of a rise of 200.
+test "a noisy rise has at most one step, and a clear one has it at its own sample" (
+  seed: u64,
+  window: Window,
+  hold: Length,
+  height: Height,
+) {
+  rise = 60
+  var rng = random.new(seed)
+  for _ in 0..20 {
+    levels = List.filled_by(200, i => {
+      Millibars(rng.below(99) - 49 + if i < rise { 0 } else { height })
+    })
+
+    found = steps(levels, window, hold)
+    expect found.size <= 1 and found.all(at => rise <= at < rise + window)
+    if height >= 200 { expect found == [rise] }
+  }
 }
