@@ -1,13 +1,6 @@
 # Notes
 
 ## Open questions
-- **Should one noisy rise count as one step?** Here it can count as several. As the window before
-  catches up with a rise, noise can take a sample under the threshold and the next one over it
-  again. A rise of 300 mbar, with noise of ±20, a threshold of 100 and a window of 60, did that in
-  39 of 100 logs with a hold of 1, and in 8 with a hold of 5. It inflates `steps_rejected`, and a
-  rise that was up to a window too soon for the pig can be accepted at the later time. Ignoring
-  steps for a window after each raised sample would end that, but would hide a pig that closely
-  follows another rise.
 - **Should anyone be able to join?** Here anyone who can reach the service may, and the quotas are
   for each account. One account's 10,000 plans can take 250 MB of memory and its logs 64 GiB of
   disk, and once either is full, nobody can add a run. The alternative is that the control room
@@ -38,6 +31,7 @@
 5. A run that I started gets its report even if the server restarts, and the report never changes.
 6. Another operator's backlog doesn't hold up my run.
 7. No other operator can see or change my runs.
+8. No step comes within `window_samples` samples after a raised sample.
 
 ## Other rules
 - Distances are whole metres, and two stations of a run can't share a distance or a name.
@@ -45,6 +39,10 @@
   then shown to the nearest 0.001 m/s, with halves rounded up.
 - Only a rise in the differential is a step. It needs a whole window of samples on each side, so one
   at the very start or end of a log is missed.
+- A rise inside a log's first window is known only by that window's last sample. If noise takes that
+  one under the threshold, the rise can be reported up to a window late.
+- A run is replayed by the rule for steps that the server has when its job runs, even if it was
+  queued before an upgrade.
 - A log's times are kept to the microsecond. Finer digits are dropped, so two samples in the same
   microsecond fail the run. So does a time that's outside the years 0 to 9999 in UTC.
 - A log's other columns are ignored, but the whole log has to be UTF-8, and two columns can't have

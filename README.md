@@ -59,9 +59,15 @@ The control room listens to /events, and reads the new results at each event:
 A log is CSV with the columns `time` (RFC 3339, strictly increasing), `upstream_mbar` and
 `downstream_mbar` (whole numbers). The differential is upstream less downstream. A sample is raised
 if the mean of the `window_samples` from it on, and each of the `hold_samples` from it on, is at
-least `threshold_mbar` above the mean of the `window_samples` before it. A step is a raised sample
-that follows one that isn't. The first window's samples can't be tested, so the one just after them
-isn't a step if the last of them is already the threshold above their mean.
+least `threshold_mbar` above the mean of the `window_samples` before it. A raised sample is a step
+only if none of the `window_samples` just before it is raised. The first window's samples can't be
+tested and are never steps, but the last of them counts as raised if it's at least the threshold
+above their mean.
+
+**So a pig that closely follows another rise is missed.** That happens if fewer than
+`window_samples` samples lie between the other rise's last raised sample and the pig's first. A
+sharp rise stays raised for up to a window, so one that came two windows or more before the pig
+doesn't hide it.
 
 A run has up to 200 stations and 1 GiB of logs, each of up to 32 MiB. A window or a hold is 1 to
 1,000 samples. An operator may keep 10,000 runs, 100,000 logs and 64 GiB.
@@ -74,6 +80,8 @@ The proofs are about calls that return, and trust Stet's libraries, such as the 
   the run's bounds, both exactly and as it's rounded for the report.
 - A passage's time is that of a step, as defined above, in that station's own log, under its own
   threshold and the run's window and hold.
+- No step comes within `window_samples` samples after a raised sample. A log that's steady apart from
+  one jump has at most one step, if its noise spans less than the threshold.
 - It's the earliest such step that fits the nearest passage before it on the line. A station is
   unseen only if none fits, and then all of its steps count as rejected.
 - A report names each of its plan's stations exactly once, at its distance, and names no other.
@@ -82,7 +90,8 @@ The proofs are about calls that return, and trust Stet's libraries, such as the 
 - A log that's accepted has strictly increasing times.
 
 These begin at the samples that are read from a log, and end at the record that's sent as JSON. They
-say that a report is right if there is one, and not that a run gets one.
+say that a report is right if there is one, and not that a run gets one. A report that an earlier
+version saved stays as it is, with the steps that that version found.
 
 **A run,** for every route and job
 - Nothing changes one operator's run on behalf of another.
@@ -104,8 +113,8 @@ These trust sign-in, and each route to pass its real caller to its lookup.
 
 ## What's only tested
 - Reading a log's bytes from the disk, reading its values from CSV, and writing a report as JSON.
-- A clean rise is reported at its own sample or not at all. A noisy one can count as several steps
-  (see NOTES.md).
+- A clean rise is reported at its own sample or not at all. A noisy one is reported at its own
+  sample if it clears the threshold by more than its noise, and has a whole window before it.
 - A started run finishes despite crashes, power losses, a full disk or a passing fault. If one of
   its logs has been lost or damaged on the disk, it fails, and names the log.
 - Operators take turns at the four workers. A job that has begun runs to its end, so a run may wait

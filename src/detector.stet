@@ -22,19 +22,23 @@ pub spec fn Detector.is_raised(self, samples: [Sample], at: Int) -> Bool {
 }
 
 // Whether the log's first window already ends at least the threshold above its own mean. None of
-// its samples can be tested, so the next one would otherwise be taken for the start of that rise.
+// its samples can be tested, so a later one would otherwise be taken for the start of that rise.
 spec fn Detector.rose_in_first_window(self, samples: [Sample]) -> Bool {
   @window <= samples.size
     and samples[@window - 1].differential * @window
       >= total(samples, 0, @window) + @threshold * @window
 }
 
-// A large rise stays above its moving baseline for several samples. Only the first is a step, or a
-// rise that came too early for the pig could be accepted a few samples later.
+spec fn Detector.counts_as_raised(self, samples: [Sample], at: Int) -> Bool {
+  @is_raised(samples, at) or (at == @window - 1 and @rose_in_first_window(samples))
+}
+
+// A rise stays above its moving baseline for up to a window, and noise can put gaps in that. Only
+// its first raised sample is a step, or a rise that came too early for the pig could be accepted a
+// few samples later.
 pub spec fn Detector.is_step(self, samples: [Sample], at: Int) -> Bool {
   @is_raised(samples, at)
-    and not @is_raised(samples, at - 1)
-    and not (at == @window and @rose_in_first_window(samples))
+    and every earlier in at - @window..at { not @counts_as_raised(samples, earlier) }
 }
 
 // The times of all the steps, in the samples' order.
@@ -65,16 +69,17 @@ pub fn Detector.find_steps(self, samples: [Sample]) -> List<Size> {
   }
 
   totals = running_totals(samples)
-  var steps = List<Size>(), was_raised = false
+  var steps = List<Size>(), last_raised: Size? = none
   for at in 0..samples.size {
-    invariant was_raised == @is_raised(samples, at - 1)
+    invariant if last_raised is some(last) { last < at and @counts_as_raised(samples, last) }
+    invariant every since in (last_raised else -1) + 1..at { not @counts_as_raised(samples, since) }
     invariant steps.map(step => Int(step))
       == range_list(0, at).filter(step => @is_step(samples, step))
 
     is_raised = @test_sample(samples, totals, at)
-    began_earlier = was_raised or (at == @window and @test_first_window(samples, totals))
+    began_earlier = last_raised is some(last) and at - last <= @window
     if is_raised and not began_earlier { steps.push(at) }
-    was_raised = is_raised
+    if is_raised or (at == @window - 1 and @test_first_window(samples, totals)) { last_raised = at }
   }
 
   steps

@@ -82,3 +82,21 @@ test "a noisy rise has at most one step, and a clear one has it at its own sampl
     if height >= 200 { expect found == [rise] }
   }
 }
+
+type Gap = Int where 1 <= it <= 30
+
+test "a second rise is missed within one window of the first, and found from two windows on" (
+  window: Length,
+  gap: Gap,
+  first: Height,
+  second: Height,
+) {
+  (middle, top) = (100 + first, 200 + first + second)
+  levels = List.filled_by(60, i => {
+    Millibars(if i < 12 { 0 } else if i < 12 + gap { middle } else { top })
+  })
+
+  found = steps(levels, window, hold: 1)
+  if gap <= window { expect found == [12] }
+  if gap >= 2 * window { expect found == [12, 12 + gap] }
+}
