@@ -1,26 +1,7 @@
 # Notes
 
 ## Open questions
-- **Should anyone be able to join?** Here anyone who can reach the service may, and the quotas are
-  for each account. One account's 10,000 plans can take 250 MB of memory and its logs 64 GiB of
-  disk, and once either is full, nobody can add a run. The alternative is that the control room
-  invites them.
-- **How long may a run wait for a worker?** Here one operator may have all four, and a job isn't
-  interrupted, so another's run can wait about 30 s behind the largest. Keeping a worker free would
-  end that wait, but slow a lone backlog by a quarter.
-- **What does a passage follow when the previous station didn't see the pig?** Here it follows the
-  last passage that was accepted, so one dead sensor doesn't lose the rest of the line.
-- **Which step is the pig, when several would do?** Here it's the earliest that fits, and the choice
-  is never revisited. The first passage has nothing to follow, so it's the earliest step at the
-  nearest station that has one. If that was really a pump starting, later stations may be reported
-  unseen, and the operator has to make a new run from a trimmed log.
-- **Is a rise of exactly the threshold a step?** SPEC.md says both "exceed" and "by at least". Here
-  it is one.
-- **Is a sample in the window after it?** Here it is, so a passage has the time of the first raised
-  sample.
-- **Whose is the control room?** Here there is one for the whole service, which sees every
-  operator's runs and can change none of them. Operators see only their own. It's shown an
-  operator's id, and has no way to look up their name.
+None.
 
 ## Rules that must always hold
 1. A pig never goes backward: accepted passages increase strictly in both distance and time.
@@ -32,11 +13,15 @@
 6. Another operator's backlog doesn't hold up my run.
 7. No other operator can see or change my runs.
 8. No step comes within `window_samples` samples after a raised sample.
+9. While a join code is set, nobody gets a new operator's account without it.
+10. A run is never shown under another account's name.
 
 ## Other rules
 - Distances are whole metres, and two stations of a run can't share a distance or a name.
 - Speed bounds have up to three decimals, and include their ends. A speed is tested exactly, and is
   then shown to the nearest 0.001 m/s, with halves rounded up.
+- A rise of exactly the threshold is a step. A sample is in the window after it, so a passage has
+  the time of its first raised sample.
 - Only a rise in the differential is a step. It needs a whole window of samples on each side, so one
   at the very start or end of a log is missed.
 - A rise inside a log's first window is known only by that window's last sample. If noise takes that
@@ -49,11 +34,18 @@
   the same name. Its last row needs no line end, so a file that was cut in the middle of its last
   number is read as it stands.
 - Windows count samples, whatever the gaps in time between them.
+- The earliest step that fits is the passage, and the choice is never revisited. The first passage
+  has nothing to follow, so it's the earliest step at the nearest station that has one. If that was
+  really a pump starting, later stations may be reported unseen, and the operator has to make a new
+  run from a trimmed log.
+- After an unseen station, a passage follows the last one that was accepted.
 - An unseen station's `steps_rejected` counts its steps, none of which fitted the passage before.
 - A station whose logger was off needs a log with only the header, and is reported unseen.
 - A log is parsed by the job, and not as it's uploaded. One bad row fails the run, whose `problem`
   names the station and the line. A failed run's logs can be replaced, and it can be started again.
 - A plan can't be edited, and a finished run can't be started again. Other settings take a new run.
+- One operator may have all four workers. A job isn't interrupted, so another's run may wait for one
+  that has begun.
 - A run shows as `queued` while it's being replayed. If the disk is full, it stays queued until its
   report can be saved.
 - If a log can't be read from the disk, or memory runs out, the replay is tried up to 30 more times,
@@ -64,6 +56,13 @@
 - /results has the runs that have ended as they are now, so it leaves out one that has since been
   deleted or queued again. A `changed` event may then bring nothing new.
 - An open /events stream outlasts a logout by up to 30 s. Its events carry nothing about a run.
+- There is one control room for the whole service. It sees every operator's runs, and changes none
+  of them.
 - Someone else's run gets 404, as if it didn't exist. So does the control room if it tries to change
   one.
 - If the control room deletes its account, the server has to be started with a new name for it.
+- A join without the right code gets 403 before its name and password are looked at, and doesn't
+  count toward its address's limit on sign-ups. Wrong guesses at the code aren't limited.
+- `JOIN_CODE` is taken as it's written, and isn't trimmed. HTTP can't send a value that has a space
+  at either end or a line break, so with such a code nobody can join.
+- Once an operator has left, `operator_name` is left out of their runs, and isn't sent as null.
