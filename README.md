@@ -13,6 +13,11 @@ The control room watches the reports arrive.
 It listens on `HOST` and `PORT` (127.0.0.1:8080), and keeps its data in the folder `DATA` (data).
 The two `CONTROL_ROOM_` settings create the control room's account the first time they're given.
 
+**On any shared network, set `JOIN_CODE`,** or anyone who can reach the service can join, and fill its
+memory or its disk. Choose a random code of at least 16 characters. With a shorter or an empty one,
+the server doesn't start. `POST /join` then needs the header `Join-Code` with exactly that value, and
+otherwise gets 403. Existing accounts never need the code, so it can be changed at any restart.
+
 In another terminal, replay the run in sample/:
 
     api=127.0.0.1:8080
@@ -111,6 +116,11 @@ version saved stays as it is, with the steps that that version found.
 
 These trust sign-in, and each route to pass its real caller to its lookup.
 
+**Joining**
+- A request is only signed up after it has passed the check of the join code. Given a code, that
+  check passes if and only if the request's `Join-Code` header is exactly that code. Reading
+  `JOIN_CODE`, and handing it to the check, are only tested.
+
 ## What's only tested
 - Reading a log's bytes from the disk, reading its values from CSV, and writing a report as JSON.
 - A clean rise is reported at its own sample or not at all. A noisy one is reported at its own
@@ -123,6 +133,8 @@ These trust sign-in, and each route to pass its real caller to its lookup.
   once.
 - No reply or event tells another operator of a run, its uploads, its job or its result. For /runs,
   /results and /events, that's all there is to rule out a leak through a count or a position.
+- A join without the code gets the same 403 whatever its name. The code is never sent back, printed
+  or saved, and one that's too short stops the server before it opens its data.
 - An operator who leaves takes their runs and logs with them.
 
 ## What's checked at run time

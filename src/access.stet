@@ -1,12 +1,50 @@
 // Who may do what. An operator sees and changes their own runs. The control room sees every run.
 // Other modules look inside a stored run only through these functions.
 import error
+import settings { Secret }
+import sha256
 import server/http
 import server/private_rows { Private }
 import server/saved_state { Operator, Tx }
 import ./state { control_room_audience, Run, State }
 
 pub const control_room_role = 1
+
+// Who may make an operator's account.
+pub type Joining = open | needs_code(Secret)
+
+const min_join_code_chars = 16
+
+pub fn joining_from_settings() -> Joining {
+  // `settings` takes an empty variable for one that isn't set, which would let anyone join.
+  if not Env.names().has("JOIN_CODE") { return :open }
+  if settings.secret("JOIN_CODE") is some(code)
+      and code.expose().char_count() >= min_join_code_chars {
+    return :needs_code(code)
+  }
+
+  fail settings.invalid(
+    "JOIN_CODE",
+    "must have at least {min_join_code_chars} characters, or be unset",
+  )
+}
+
+// Gives 403 unless this request may make an account.
+pub fn check_may_join(joining: Joining, request: http.Request) {
+  claim succeeds == match joining {
+    :open => true
+    :needs_code(code) =>
+      request.header(http.HeaderToRead.of("join-code")) returns some(sent) and sent == code.expose()
+  }
+
+  :needs_code(code) = joining else return
+
+  // A header that's repeated, or isn't UTF-8, is just another wrong code.
+  header = request.header("join-code") catch error.Error { status: 400, .. } { none }
+  if not (header is some(sent) and sha256.constant_time_eq(sent, code.expose())) {
+    fail error.forbidden("Joining needs the right Join-Code header.", code: "join_code")
+  }
+}
 
 // Who is reading. The fields are private, so that handlers can't test a role themselves.
 pub check Viewer { id: Text, is_control_room: Bool }

@@ -35,6 +35,11 @@ claim before state.Run.with_status(run, status) {
   }
 }
 
+// The only way to get an operator's account is by a request that has passed the join code's check.
+claim before members.sign_up_by_name(request, _) inside accounts.join {
+  any access.check_may_join(_, checked) returned _ { identical(checked, request) }
+}
+
 // Room for years of runs.
 const log_quota = attachments.Options { max_bytes_per_owner: 64 << 30 }
 
@@ -59,7 +64,9 @@ fn main() {
 
   // Check the settings first, since opening the data may upgrade it, and that can't be undone.
   http_config.validate(host)
+  joining = access.joining_from_settings()
   with saved_state.Store = database.open(saved_state.Options { files: log_quota }),
+      settings.Given = settings.give(joining),
       workers.Replays = workers.new_queue() {
     members.add_admin_from_env(
       "CONTROL_ROOM_NAME",

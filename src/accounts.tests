@@ -1,0 +1,145 @@
+import tasks
+import server/scenarios {
+  Reply, TestClient, anonymous, as_user, checkpoint, count_files_containing, kill, main_host,
+  run_command, start, write_bytes,
+}
+import ./clients { create_run, sign_up, with_server }
+import ./main
+
+with scenarios
+
+const code = "north-line-2027-pigs"
+
+fn with_code(sent: Str) -> TestClient { anonymous().with_header("Join-Code", sent) }
+
+fn join_as(client: TestClient, name: Str) -> Reply {
+  client.post("/join", "name={name}&password={name}+password", :form)
+}
+
+fn can_log_in(name: Str) -> Bool {
+  anonymous().post("/login", "name={name}&password={name}+password", :form).status() == 200
+}
+
+test "while a code is set, only a request that has exactly that code can join" {
+  with_server(() => {
+    _ = sign_up("ann")
+    start(["JOIN_CODE={code}"])
+    refusal = join_as(anonymous(), "bo")
+    expect refusal.status() == 403
+
+    strangers = [
+      anonymous(),
+      clients.log_in("ann"),
+      with_code("north-line-2027-pig"),
+      with_code("{code}s"),
+      with_code(code.upper_ascii()),
+    ]
+
+    // The name may be free, taken or unusable.
+    for stranger in strangers {
+      for name in ["bo", "ann", "control", ""] {
+        reply = join_as(stranger, name)
+        expect reply.status() == 403 and reply.body == refusal.body
+      }
+    }
+
+    expect not can_log_in("bo")
+    expect join_as(with_code(code), "ann").status() == 409
+    expect join_as(with_code(code), "bo").status() == 200
+    expect can_log_in("bo")
+  })
+}
+
+// A TestClient can't send these.
+test "a header that's empty, repeated or not UTF-8 gets the same 403" {
+  header = each(
+    copy "Join-Code:".bytes,
+    concat(["Join-Code: a guess\r\nJoin-Code: {code}"]),
+    concat(["Join-Code: {code}", [0xff]]),
+  )
+
+  body = `{"name":"bo","password":"bo password"}`
+  request = concat([
+    "POST /join HTTP/1.1\r\nhost: 127.0.0.1\r\ncontent-type: application/json\r\n",
+    header,
+    "\r\ncontent-length: {body.size}\r\n\r\n{body}",
+  ])
+
+  with_server(() => {
+    start(["JOIN_CODE={code}"])
+    reply = write_bytes("stranger", request, 1s).body
+    expect reply.starts_with("HTTP/1.1 403") and reply.ends_with(join_as(anonymous(), "bo").body)
+    expect not can_log_in("bo")
+  })
+}
+
+test "if no code is set, anyone may join, whatever header they send" {
+  with_server(() => expect join_as(with_code("anything"), "ann").status() == 200)
+}
+
+test "accounts work without the code, also after it changes, but the old code is of no more use" {
+  with_server(() => {
+    ann = sign_up("ann")
+    run = create_run(ann)
+    start(["JOIN_CODE={code}"])
+    bo = as_user("bo").with_login(join_as(with_code(code), "bo"))
+    expect clients.log_in("ann").get(run).status() == 200
+
+    start(["JOIN_CODE=south-line-2028-pigs"])
+    for client in [ann, clients.log_in("ann"), clients.log_in("control")] {
+      expect client.get(run).status() == 200
+    }
+
+    for client in [bo, clients.log_in("bo")] { _ = create_run(client) }
+    expect join_as(with_code(code), "cy").status() == 403
+    expect join_as(with_code("south-line-2028-pigs"), "cy").status() == 200
+  })
+}
+
+test "a stranger who races an operator for a name doesn't get it" {
+  with_server(() => {
+    start(["JOIN_CODE={code}"])
+    racers =
+      [anonymous(), with_code(code)].map(client => client.with_header("idempotency-key", "k"))
+    statuses = simulate(only: [], () => tasks.map(racers, client => join_as(client, "bo").status()))
+    expect statuses == [403, 200]
+
+    // Nor is the stranger given the operator's reply, as if they were repeating that request.
+    expect join_as(racers[0], "bo").status() == 403
+  })
+}
+
+test "a code of under 16 characters stops the server before it touches its data" {
+  short = each("", "short", "fifteen-letters", "é".repeat(15))
+  scenarios.run(main.main, autostart: false, () => {
+    ended = run_command("JOIN_CODE='{short}' DATA=data")
+    expect ended.exit_code == 2
+    expect ended.stderr.contains("JOIN_CODE: must have at least 16 characters")
+    expect short.is_empty() or not (ended.stdout + ended.stderr).contains(short)
+    expect main_host().edit_disk(disk => disk.files.is_empty())
+  })
+}
+
+test "a code of 16 characters will do" {
+  shortest = each("sixteen letters!", "é".repeat(16))
+  with_server(() => {
+    start(["JOIN_CODE={shortest}"])
+    expect join_as(anonymous(), "ann").status() == 403
+    expect join_as(with_code(shortest), "ann").status() == 200
+  })
+}
+
+test "the code is never sent back, printed or saved" {
+  with_server(() => {
+    since = checkpoint()
+    start(["JOIN_CODE={code}"])
+    for client in [anonymous(), with_code("{code}s"), with_code(code)] {
+      for name in ["ann", "ann", ""] { expect not join_as(client, name).contains(code) }
+      expect not client.post("/join", "\{").contains(code)
+    }
+
+    start([])
+    expect since.places_reached(code) == [] and not since.output().contains(code)
+    expect count_files_containing(code) == 0
+  })
+}
