@@ -61,6 +61,9 @@ The control room listens to /events, and reads the new results at each event:
 | `GET /results?after=` | Up to 20 such runs, whole, in the order that they ended. Pass the reply's `position` as `after`, until there are no more |
 | `GET /healthz` | Says that the server is up |
 
+Each reply about a run has its `operator`, which is an account's id, and that account's
+`operator_name`, unless they have left.
+
 A log is CSV with the columns `time` (RFC 3339, strictly increasing), `upstream_mbar` and
 `downstream_mbar` (whole numbers). The differential is upstream less downstream. A sample is raised
 if the mean of the `window_samples` from it on, and each of the `hold_samples` from it on, is at
@@ -135,6 +138,7 @@ These trust sign-in, and each route to pass its real caller to its lookup.
   /results and /events, that's all there is to rule out a leak through a count or a position.
 - A join without the code gets the same 403 whatever its name. The code is never sent back, printed
   or saved, and one that's too short stops the server before it opens its data.
+- A run shows its own operator's name, and none once they've left, even if the name is taken again.
 - An operator who leaves takes their runs and logs with them.
 
 ## What's checked at run time

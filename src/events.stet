@@ -30,7 +30,7 @@ data Wanted is http.Query { after: Position = "" }
 data Results is Json { runs: List<RunView>, position: Text }
 
 fn list_results(caller: SignedIn<Text>, request: Request, wanted: Wanted) -> Results {
-  database.read(request, state => {
+  page = database.read(request, state => {
     viewer = access.viewer_for(caller)
     audience = viewer.audience()
     ended = state.runs.all_by(it => it.ended).under(audience).after((audience, wanted.after))
@@ -44,4 +44,7 @@ fn list_results(caller: SignedIn<Text>, request: Request, wanted: Wanted) -> Res
 
     results
   })
+
+  members = database.members()
+  Results { ..page, runs: page.runs.map(run => run.with_name(members)) }
 }

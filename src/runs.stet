@@ -22,7 +22,7 @@ fn create(caller: SignedIn<Text>, request: Request, plan: Plan) -> Response {
   database.write(request, caller, (state, tx) => {
     (id, run) = (tx.new_id(), Run(plan))
     state.runs.insert(id, Private(tx.user_id, run))
-    Created(views.view(id, tx.user_id, run)).respond()
+    Created(views.view(id, tx.user_id, run).with_name(tx.members)).respond()
   })
 }
 
@@ -34,9 +34,9 @@ RunList is Json { writes_null = true }
 
 // The newest run comes first.
 fn list(caller: SignedIn<Text>, request: Request, wanted: Wanted) -> RunList {
-  database.read(request, state => {
+  page = database.read(request, state => {
     viewer = access.viewer_for(caller)
-    page = if viewer.only_operator() is some(operator) {
+    if viewer.only_operator() is some(operator) {
       state.runs
         .all_with_key(it => it.operator, operator)
         .reversed()
@@ -46,13 +46,15 @@ fn list(caller: SignedIn<Text>, request: Request, wanted: Wanted) -> RunList {
         .reversed()
         .page(wanted.from, wanted.limit, (id, stored) => views.summary(viewer, id, stored))
     }
-
-    RunList { runs: page.items, next: page.next }
   })
+
+  members = database.members()
+  RunList { runs: page.items.map(run => run.with_name(members)), next: page.next }
 }
 
 fn show(caller: SignedIn<Text>, request: Request, id: Str) -> RunView {
-  database.read(request, state => run_to_show(state, access.viewer_for(caller), id))
+  run = database.read(request, state => run_to_show(state, access.viewer_for(caller), id))
+  run.with_name(database.members())
 }
 
 pub fn run_to_show(state: State, viewer: Viewer, id: Str) -> RunView {

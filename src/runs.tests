@@ -1,6 +1,7 @@
 import tasks
 import server/scenarios {
-  TestClient, anonymous, becomes_true, checkpoint, count_files_containing, kill, start, wait,
+  TestClient, anonymous, as_user, becomes_true, checkpoint, count_files_containing, kill,
+  set_disk_fault, start, wait,
 }
 import ./clients { create_run, log_in, prepare_run, replay_run, sign_up, with_server }
 import ./fixtures { log_with_step, three_stations }
@@ -52,6 +53,53 @@ test "the control room sees every run and changes none, and an operator sees onl
     expect bo.get("/runs").int_at("runs.size") == 1
     expect bo.get(anns).status() == 404 and bo.delete(anns).status() == 404
     expect ann.get(anns).status() == 200
+  })
+}
+
+// Returns the `operator` and any `operator_name` of the run at this path in the reply.
+fn operator_at(reply: scenarios.Reply, path: Str) -> (Text, Text?) {
+  run = json.parse(if path.is_empty() { copy reply.body } else { reply.json_at(path) })
+  (run.at("operator").text(), run.at("operator_name").opt_text())
+}
+
+test "each reply about a run has its operator's id and name, as /join returned them" {
+  with_server(() => {
+    control = log_in("control")
+    for i, name in ["ann", "bo", "Cy"] {
+      joined = anonymous().post("/join", "name={name}&password=a+long+password", :form)
+      operator = as_user(name).with_login(joined)
+      expected = (joined.text_at("id"), some(joined.text_at("name")))
+
+      expect operator_at(operator.post("/runs", json.encode(three_stations())), "") == expected
+      run = prepare_run(operator)
+      expect operator_at(replay_run(operator, run), "") == expected
+      expect operator_at(control.get(run), "") == expected
+      expect operator_at(control.get("/runs"), "runs.0") == expected
+      expect operator_at(control.get("/results"), "runs.{i}") == expected
+    }
+  })
+}
+
+// A slow disk keeps the last of Ann's runs there for a while after she has left.
+test "a run has no name once its operator has left, even if someone else has taken that name" {
+  with_server(() => {
+    (ann, control) = (sign_up("ann"), log_in("control"))
+    for _ in 0..100 { _ = create_run(ann) }
+    run = prepare_run(ann)
+    nameless: (Text, Text?) = (replay_run(ann, run).text_at("operator"), none)
+
+    set_disk_fault(:slow(100ms))
+    expect ann.delete("/me").status() == 204
+    expect operator_at(control.get(run), "") == nameless
+
+    _ = create_run(sign_up("ann"))
+    listed = control.get("/runs")
+    (new_id, new_name) = operator_at(listed, "runs.0")
+    expect new_id != nameless.0 and new_name == "ann"
+    expect operator_at(listed, "runs.1") == nameless
+    expect operator_at(control.get("/results"), "runs.0") == nameless
+    expect operator_at(control.get(run), "") == nameless
+    expect not control.get(run).contains("operator_name")
   })
 }
 
@@ -187,12 +235,14 @@ fn send(client: TestClient, write: Write, run: Str) -> Int {
 fn expect_listed(client: TestClient, page: Str, runs: [ModelRun]) {
   reply = client.get(page)
   listed = List.filled_by(reply.int_at("runs.size"), i => {
-    "/runs/{reply.text_at("runs.{i}.id")} {reply.text_at("runs.{i}.status")}"
+    (id, status) = (reply.text_at("runs.{i}.id"), reply.text_at("runs.{i}.status"))
+    "/runs/{id} {status} {reply.text_at("runs.{i}.operator_name")}"
   })
 
   visible = runs.filter(run => client.name == "control" or client.name == run.owner.name)
-  expect listed
-    == visible.filter(run => run.status is not :deleted).map(run => "{run.path} {run.status.name}")
+  expect listed == visible
+    .filter(run => run.status is not :deleted)
+    .map(run => "{run.path} {run.status.name} {run.owner.name}")
 }
 
 fn expect_same_as_model(actions: [Action]) {

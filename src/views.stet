@@ -1,6 +1,7 @@
 // Runs as clients see them. These types are apart from the stored ones, so that a new stored field
 // isn't sent by accident.
 import json { Json }
+import server/members { Members }
 import server/private_rows { Private }
 import ./access { Viewer }
 import ./plan { MetresPerSecond, Plan, StationName }
@@ -8,11 +9,18 @@ import ./state { Run, Status }
 import ./track { is_speed_between, Passage, Segment, Track, Unseen }
 
 // A run as it is in a list.
-pub data RunSummary is Json { id: Text, operator: Text, title: Text, status: Text }
+pub data RunSummary is Json {
+  id: Text,
+  operator: Text,
+  operator_name: Text? = none,  // until they leave
+  title: Text,
+  status: Text,
+}
 
 pub data RunView is Json {
   id: Text,
   operator: Text,
+  operator_name: Text? = none,  // until they leave
   status: Text,
   plan: Plan,
   missing_logs: List<StationName>,
@@ -86,4 +94,16 @@ pub fn view(id: Str, operator: Str, run: Run) -> RunView {
     report: if run.status is :finished(track) { report_of(track) } else { none },
     problem: if run.status is :failed(problem) { problem } else { none },
   }
+}
+
+// A name can be taken again once its operator has left, but an id can't. Get `members` after
+// reading the run, since an earlier copy may be from before its operator joined.
+pub fn RunView.with_name(take self, members: Members) -> RunView {
+  claim identical(result, RunView { ..self, operator_name: members.get(@operator)?.name })
+
+  RunView { ..self, operator_name: members.get(@operator)?.name }
+}
+
+pub fn RunSummary.with_name(take self, members: Members) -> RunSummary {
+  RunSummary { ..self, operator_name: members.get(@operator)?.name }
 }
