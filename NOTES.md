@@ -62,7 +62,10 @@ None.
   one.
 - If the control room deletes its account, the server has to be started with a new name for it.
 - A join without the right code gets 403 before its name and password are looked at, and doesn't
-  count toward its address's limit on sign-ups. Wrong guesses at the code aren't limited.
+  count toward its address's limit on sign-ups. Wrong guesses at the code aren't limited. A request
+  that's too large still gets 413 or 431, with or without the code.
 - `JOIN_CODE` is taken as it's written, and isn't trimmed. HTTP can't send a value that has a space
   at either end or a line break, so with such a code nobody can join.
 - Once an operator has left, `operator_name` is left out of their runs, and isn't sent as null.
+- A `POST /runs` that repeats an `idempotency-key` gets its first reply as it was, so one that a
+  version without `operator_name` answered still has none.
