@@ -15,6 +15,10 @@ None.
 8. No step comes within `window_samples` samples after a raised sample.
 9. While a join code is set, nobody gets a new operator's account without it.
 10. A run is never shown under another account's name.
+11. With an expected speed, no track has more passages than the report, and none with as many has a
+    smaller miss.
+12. A passage marked `"doubtful":false` is in every longest track.
+13. No passage is out of reach of my launch.
 
 ## Other rules
 - Distances are whole metres, and two stations of a run can't share a distance or a name.
@@ -34,12 +38,22 @@ None.
   the same name. Its last row needs no line end, so a file that was cut in the middle of its last
   number is read as it stands.
 - Windows count samples, whatever the gaps in time between them.
-- The earliest step that fits is the passage, and the choice is never revisited. The first passage
-  has nothing to follow, so it's the earliest step at the nearest station that has one. If that was
-  really a pump starting, later stations may be reported unseen, and the operator has to make a new
-  run from a trimmed log.
+- Without an expected speed, the earliest step in reach that fits is the passage, and the choice is
+  never revisited. The first passage has nothing to follow, so it's the earliest step in reach at the
+  nearest station that has one. If that was really a pump starting, later stations may be reported
+  unseen, and the operator has to make a new run with a `launch` or an expected speed.
 - After an unseen station, a passage follows the last one that was accepted.
-- An unseen station's `steps_rejected` counts its steps, none of which fitted the passage before.
+- An unseen station's `steps_rejected` counts all its steps, in reach or not.
+- A launch's times are cut to the microsecond, like a log's, before they're compared with each other
+  or with a step. The plan shows them in UTC. The pig may have left at any instant between them, even
+  one that falls between two microseconds.
+- A `launch` or an `expected_speed_m_per_s` that's null counts as left out.
+- A launch only decides which steps are in reach. It isn't a passage, and the way from 0 m to the
+  first passage adds nothing to a track's miss.
+- With an expected speed, an unseen station says nothing of doubt, even if one of its steps is in a
+  longest track.
+- A run with too many steps in reach only fails once all its logs have been read, so that an
+  unreadable one is reported first.
 - A station whose logger was off needs a log with only the header, and is reported unseen.
 - A log is parsed by the job, and not as it's uploaded. One bad row fails the run, whose `problem`
   names the station and the line. A failed run's logs can be replaced, and it can be started again.
