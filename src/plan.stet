@@ -1,5 +1,6 @@
 // What an operator declares about a run: the line's stations, and what counts as the pig.
 import json { Json }
+import time { Timestamp }
 
 pub type Title = Text where 1 <= it.size <= 200
 
@@ -23,12 +24,17 @@ pub data Station is Json { name: StationName, distance_m: Metres, threshold_mbar
 pub data SpeedBounds is Json { min: MetresPerSecond, max: MetresPerSecond }
   where min <= max, "min can't be over max"
 
+// When the pig left 0 m. As in a log, only whole microseconds count.
+pub data Launch is Json { earliest: Timestamp, latest: Timestamp }
+  where earliest.moment() <= latest.moment(), "earliest can't be after latest"
+
 pub data Plan is Json {
   title: Title,
   speed_m_per_s: SpeedBounds,
   window_samples: SampleCount,
   hold_samples: SampleCount,
   stations: List<Station>,  // in any order
+  launch: Launch? = none,
 }
   where 1 <= stations.size <= max_stations, "a run needs 1 to 200 stations",
     are_distinct(stations), "two stations can't share a name or a distance"

@@ -48,7 +48,11 @@ pub fn replay(run: Run) -> Track {
       any read_file(file) returned log {
         run.logs.get(station.name) == file
           and pressure_log.parse(log) returns samples
-          and result.accounts_for(station, detector_for(run.plan, station).step_times(samples))
+          and result.accounts_for(
+            run.plan.launch,
+            station,
+            detector_for(run.plan, station).step_times(samples),
+          )
       }
     }
   }
@@ -67,6 +71,9 @@ pub fn replay(run: Run) -> Track {
       }
     }
   }
+
+  // The harm: no passage is out of reach of the operator's launch.
+  claim if succeeds { result.is_in_reach_of(run.plan.launch) }
 
   // The operator is never blamed for a log that can be read.
   claim if fails BadLog(_) {

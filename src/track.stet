@@ -1,10 +1,11 @@
 // Follows the pig down the line, accepting at most one of each station's steps as its passage.
 import server/store
-import ./plan { Metres, MetresPerSecond, Plan, SpeedBounds, Station, StationName }
+import ./plan { Launch, Metres, MetresPerSecond, Plan, SpeedBounds, Station, StationName }
+import ./reach { can_reach, is_in_reach }
 
 pub data Passage { station: StationName, distance_m: Metres, at: Moment }
 
-// A station with no passage. If it had any steps, none of them fitted the passage before.
+// A station with no passage. All of its steps count as rejected, in reach or not.
 pub data Unseen { station: StationName, distance_m: Metres, steps_rejected: Size }
 
 // Only this module can make a Track, so every one that's stored or sent keeps this claim.
@@ -44,8 +45,9 @@ fn passage_at(station: Station, at: Moment) -> Passage {
   Passage { station: station.name, distance_m: station.distance_m, at }
 }
 
-// The first passage has nothing to follow, so any step will do for it.
-spec fn Track.allows(self, station: Station, at: Moment) -> Bool {
+// The first passage has nothing to follow, so any step in reach will do for it.
+spec fn Track.allows(self, launch: Launch?, station: Station, at: Moment) -> Bool {
+  if not is_in_reach(launch, @bounds, station.distance_m, at) { return false }
   last = @passages.last() else return true
   is_plausible(last, Passage { station: station.name, distance_m: station.distance_m, at }, @bounds)
 }
@@ -56,9 +58,9 @@ spec fn Track.stops_before(self, station: Station) -> Bool {
 }
 
 // Adds the next station down the line, given the times of its steps.
-fn Track.visit(edit self, station: Station, steps: [Moment]) {
+fn Track.visit(edit self, launch: Launch?, station: Station, steps: [Moment]) {
   // The first step that fits is the passage, and the station is unseen only if none does.
-  claim if steps.first_where(at => (old self).allows(station, at)) is some(at) {
+  claim if steps.first_where(at => (old self).allows(launch, station, at)) is some(at) {
     @passages
         == old @passages + [Passage { station: station.name, distance_m: station.distance_m, at }]
       and @unseen == old @unseen
@@ -77,17 +79,19 @@ fn Track.visit(edit self, station: Station, steps: [Moment]) {
   claim @bounds == old @bounds
 
   // Going down the line, that's right for this station, and stays right for the ones before it.
-  claim if (old self).stops_before(station) { @accounts_for(station, steps) }
+  claim if (old self).stops_before(station) { @accounts_for(launch, station, steps) }
 
   claim every nearer: Station {
     every its_steps: List<Moment> {
-      if nearer.distance_m < station.distance_m and (old self).accounts_for(nearer, its_steps) {
-        @accounts_for(nearer, its_steps)
+      if nearer.distance_m < station.distance_m
+          and (old self).accounts_for(launch, nearer, its_steps) {
+        @accounts_for(launch, nearer, its_steps)
       }
     }
   }
 
   fitting = steps.first_where(at => {
+    if not can_reach(launch, @bounds, station.distance_m, at) { return false }
     last = @passages.last() else return true
     can_follow(last, passage_at(station, at), @bounds)
   })
@@ -125,9 +129,10 @@ pub spec fn Track.is_for(self, plan: Plan) -> Bool {
     }
 }
 
-// Whether a step at this station would follow the nearest passage that's closer to the launcher. If
-// there's no such passage, any step will do.
-spec fn Track.fits(self, station: Station, at: Moment) -> Bool {
+// Whether a step at this station is in reach, and would follow the nearest passage that's closer to
+// the launcher. If there's no such passage, any step in reach will do.
+spec fn Track.fits(self, launch: Launch?, station: Station, at: Moment) -> Bool {
+  if not is_in_reach(launch, @bounds, station.distance_m, at) { return false }
   previous = @passages.last_where(each => each.distance_m < station.distance_m) else return true
   is_plausible(
     previous,
@@ -139,8 +144,8 @@ spec fn Track.fits(self, station: Station, at: Moment) -> Bool {
 // Whether the track says what it should about a station that has these steps. The first that fits
 // is its passage, and it's unseen if none does. This goes by distance alone, and so doesn't depend
 // on the order in which the stations were listed or visited.
-pub spec fn Track.accounts_for(self, station: Station, steps: [Moment]) -> Bool {
-  if steps.first_where(at => @fits(station, at)) is some(at) {
+pub spec fn Track.accounts_for(self, launch: Launch?, station: Station, steps: [Moment]) -> Bool {
+  if steps.first_where(at => @fits(launch, station, at)) is some(at) {
     @passages.has(Passage { station: station.name, distance_m: station.distance_m, at })
   } else {
     @unseen.any(each => {
@@ -149,6 +154,10 @@ pub spec fn Track.accounts_for(self, station: Station, steps: [Moment]) -> Bool 
         and each.steps_rejected == steps.size
     })
   }
+}
+
+pub spec fn Track.is_in_reach_of(self, launch: Launch?) -> Bool {
+  every passage in @passages { is_in_reach(launch, @bounds, passage.distance_m, passage.at) }
 }
 
 // Visits the plan's stations in order of distance. `steps_at` returns the times of one station's
@@ -167,7 +176,9 @@ pub fn follow<E>(plan: Plan, steps_at: fn(Station) -> List<Moment> fails E) -> T
 
   claim if succeeds {
     every station in plan.stations {
-      any ask(asked, _) returned steps { asked == station and result.accounts_for(station, steps) }
+      any ask(asked, _) returned steps {
+        asked == station and result.accounts_for(plan.launch, station, steps)
+      }
     }
   }
 
@@ -181,18 +192,22 @@ pub fn follow<E>(plan: Plan, steps_at: fn(Station) -> List<Moment> fails E) -> T
     }
   }
 
+  claim if succeeds { result.is_in_reach_of(plan.launch) }
   claim fails == ask failed _
 
   var track = Track { bounds: plan.speed_m_per_s }
   stations = plan.stations_by_distance()
   for done, station in stations {
     invariant track.bounds == plan.speed_m_per_s
+    invariant track.is_in_reach_of(plan.launch)
     invariant every name: Text {
       track.mentions(name) == stations[..done].count(each => each.name == name)
     }
 
     invariant every i in 0..done {
-      any ask(asked, _) returned steps { asked == stations[i] and track.accounts_for(asked, steps) }
+      any ask(asked, _) returned steps {
+        asked == stations[i] and track.accounts_for(plan.launch, asked, steps)
+      }
     }
 
     invariant if stations.get(done) is some(next) { track.stops_before(next) }
@@ -208,7 +223,7 @@ pub fn follow<E>(plan: Plan, steps_at: fn(Station) -> List<Moment> fails E) -> T
       track.unseen[i - 1].distance_m < track.unseen[i].distance_m
     }
 
-    track.visit(station, ask(station, steps_at))
+    track.visit(plan.launch, station, ask(station, steps_at))
   }
 
   track

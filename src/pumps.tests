@@ -1,0 +1,165 @@
+// Telling the pig from a pump that starts, through the whole server.
+import json
+import time
+import server/scenarios { Reply, TestClient }
+import ./clients { replay_run, sign_up, with_server }
+
+with scenarios
+
+// Minutes after 06:00.
+type Minute = Size
+
+const distances: Map<Text, Int> =
+  Map.of_pairs([("launcher", 0), ("valve", 1200), ("receiver", 2400)])
+
+// A sample every ten seconds from 06:00, for at least an hour, with a step at each of these times.
+fn log_of(steps: [Minute]) -> Text {
+  start = time.parse("2027-01-07T06:00:00Z") else panic("that's a time")
+  var raised = List.filled(6 * max(60, (steps.last() else 0) + 2), false)
+  for minute in steps {
+    for i in 0..4 { raised[6 * minute + i] = true }
+  }
+
+  var log = "time,upstream_mbar,downstream_mbar\n"
+  for i, is_raised in raised {
+    log.add("{time.format(start + 10s * i)},{if is_raised { 300 } else { 0 }},0\n")
+  }
+
+  log
+}
+
+fn launch(earliest: Str, latest: Str) -> Text {
+  "\"launch\":\{\"earliest\":\"2027-01-07T{earliest}Z\",\"latest\":\"2027-01-07T{latest}Z\"}"
+}
+
+// Each of `fields` is a name and its value, in JSON.
+fn plan_of(names: [Text], fields: [Text], min_speed: Int = 1) -> Text {
+  stations = names.map(name => {
+    json.object()
+      .put("name", name)
+      .put("distance_m", distances[name])
+      .put("threshold_mbar", 100)
+      .finish()
+  })
+
+  usual: List<Text> = [
+    `"title":"north line","window_samples":4,"hold_samples":1`,
+    "\"speed_m_per_s\":\{\"min\":{min_speed},\"max\":4}",
+    "\"stations\":[{stations.join(",")}]",
+  ]
+
+  "\{{(usual + fields).join(",")}}"
+}
+
+data Logged { station: Text, steps: List<Minute> }
+
+fn only(station: Str, steps: [Minute]) -> List<Logged> { [Logged { station, steps }] }
+
+fn line(launcher: [Minute], valve: [Minute], receiver: [Minute]) -> List<Logged> {
+  only("launcher", launcher) + only("valve", valve) + only("receiver", receiver)
+}
+
+fn replay(operator: TestClient, logs: [Logged], fields: [Text], min_speed: Int = 1) -> Reply {
+  plan = plan_of(logs.map(log => log.station), fields, min_speed)
+  run = "/runs/{operator.post("/runs", plan).text_at("id")}"
+  for log in logs {
+    expect operator.put("{run}/logs/{log.station}", log_of(log.steps), :text).status() == 204
+  }
+
+  replay_run(operator, run)
+}
+
+fn hour_and_minute(at: Str) -> Text {
+  expect at.starts_with("2027-01-07T") and at.ends_with(":00.000Z")
+  at[11..16]
+}
+
+// The passages, as in "launcher 06:10, valve 06:21".
+fn passages(run: Reply) -> Text {
+  report = json.parse(run.json_at("report"))
+  var seen = List<Text>()
+  for passage in report.at("passages").items() {
+    seen.push("{passage.at("station").text()} {hour_and_minute(passage.at("at").text())}")
+  }
+
+  seen.join(", ")
+}
+
+// The unseen stations, each with its `steps_rejected`.
+fn unseen(run: Reply) -> Text {
+  List
+    .filled_by(run.int_at("report.unseen.size"), i => {
+      "{run.text_at("report.unseen.{i}.station")} {run.int_at("report.unseen.{i}.steps_rejected")}"
+    })
+    .join(", ")
+}
+
+// A pump starts at the launcher, long before the pig leaves.
+fn early_pump() -> List<Logged> { line([2, 30], [40], [50]) }
+
+test "with neither field, a pump takes the pig's place, and the reply has nothing new" {
+  with_server(() => {
+    run = replay(sign_up("ann"), early_pump(), [])
+    expect run.json_at("report.passages")
+      == `[{"station":"launcher","distance_m":0,"at":"2027-01-07T06:02:00.000Z"}]`
+    expect unseen(run) == "valve 1, receiver 1"
+    expect not run.contains("\"launch\"")
+  })
+}
+
+test "a launch rules out a pump that started before it" {
+  with_server(() => {
+    ann = sign_up("ann")
+    run = replay(ann, early_pump(), [launch("06:25:00", "06:30:00")])
+    expect passages(run) == "launcher 06:30, valve 06:40, receiver 06:50"
+    expect run.json_at("plan.launch")
+      == `{"earliest":"2027-01-07T06:25:00Z","latest":"2027-01-07T06:30:00Z"}`
+
+    too_early = replay(ann, early_pump(), [launch("06:25:00", "06:29:59")])
+    expect passages(too_early) == "valve 06:40, receiver 06:50"
+    expect unseen(too_early) == "launcher 2"
+  })
+}
+
+test "a launch needs no station at 0 m" {
+  with_server(() => {
+    (ann, fields) = (sign_up("ann"), [launch("06:10:00", "06:10:00")])
+    expect passages(replay(ann, only("valve", [14, 15]), fields)) == "valve 06:15"
+    expect passages(replay(ann, only("valve", [30]), fields)) == "valve 06:30"
+    expect unseen(replay(ann, only("valve", [31]), fields)) == "valve 1"
+    expect passages(replay(ann, only("valve", [31]), fields, min_speed: 0)) == "valve 06:31"
+  })
+}
+
+// Returns the message that a plan with this field is refused with.
+fn refusal(operator: TestClient, field: Text, min_speed: Int = 1) -> Text {
+  reply = operator.post("/runs", plan_of(["valve"], [field], min_speed))
+  expect reply.status() == 400
+  reply.text_at("message")
+}
+
+test "a launch needs both of its times, in order, and as a log would have them" {
+  with_server(() => {
+    ann = sign_up("ann")
+    for field in [
+      `"launch":{"earliest":"2027-01-07T06:25:00Z"}`,
+      `"launch":{"latest":"2027-01-07T06:25:00Z"}`,
+      `"launch":{"earliest":"2027-01-07T06:25:00","latest":"2027-01-07T06:30:00Z"}`,
+      `"launch":{"earliest":"2027-01-07T06:25:00Z","latest":"9999-12-31T23:00:00-01:00"}`,
+      `"launch":{"earliest":1799303100,"latest":1799303400}`,
+      `"launch":"2027-01-07T06:25:00Z"`,
+      launch("06:30:00", "06:25:00"),
+      launch("06:30:00.000001", "06:30:00"),
+    ] {
+      expect refusal(ann, field).contains("launch")
+    }
+  })
+}
+
+test "a launch's times may have any zone, and count to the microsecond" {
+  field =
+    `"launch":{"earliest":"2027-01-07T07:30:00.0000009+01:00","latest":"2027-01-07T06:30:00Z"}`
+  with_server(() => {
+    expect passages(replay(sign_up("ann"), only("launcher", [2, 30]), [field])) == "launcher 06:30"
+  })
+}

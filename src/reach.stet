@@ -1,0 +1,27 @@
+// Which steps the pig could have made, given when it was launched.
+import ./plan { Launch, Metres, SpeedBounds }
+
+// Whether a pig that left 0 m during the launch could be at this distance at this time. Farther on,
+// the first and fastest such pig has got there, and the last and slowest hasn't gone by.
+pub spec fn is_in_reach(launch: Launch?, bounds: SpeedBounds, distance_m: Int, at: Moment) -> Bool {
+  times = launch else return true
+  since_earliest = at.micros() - times.earliest.moment().micros()
+  since_latest = at.micros() - times.latest.moment().micros()
+  if distance_m == 0 { return since_latest <= 0 <= since_earliest }
+  bounds.min.units * since_latest
+    <= distance_m * 1000 * 1_000_000
+    <= bounds.max.units * since_earliest
+}
+
+pub fn can_reach(launch: Launch?, bounds: SpeedBounds, distance_m: Metres, at: Moment) -> Bool {
+  claim result == is_in_reach(launch, bounds, distance_m, at)
+
+  times = launch else return true
+  (earliest, latest) = (times.earliest.moment(), times.latest.moment())
+  if distance_m == 0 { return earliest <= at <= latest }
+
+  // Microseconds times millimetres a second are nanometres.
+  nearest = i128(at.micros() - latest.micros()) * bounds.min.units
+  farthest = i128(at.micros() - earliest.micros()) * bounds.max.units
+  nearest <= distance_m * 1_000_000_000 <= farthest
+}
