@@ -27,7 +27,7 @@ spec fn is_plausible(from: Passage, to: Passage, bounds: SpeedBounds) -> Bool {
     and bounds.min.units * micros <= millimetres * 1_000_000 <= bounds.max.units * micros
 }
 
-fn can_follow(from: Passage, to: Passage, bounds: SpeedBounds) -> Bool {
+pub fn can_follow(from: Passage, to: Passage, bounds: SpeedBounds) -> Bool {
   claim result == is_plausible(from, to, bounds)
 
   (distance, time) = (nanometres_between(from, to), i128(micros_between(from, to)))
@@ -35,11 +35,11 @@ fn can_follow(from: Passage, to: Passage, bounds: SpeedBounds) -> Bool {
 }
 
 // Nanometres over microseconds are millimetres a second.
-fn nanometres_between(from: Passage, to: Passage) -> Int {
+pub fn nanometres_between(from: Passage, to: Passage) -> Int {
   (to.distance_m - from.distance_m) * 1_000_000_000
 }
 
-fn micros_between(from: Passage, to: Passage) -> Int { to.at.micros() - from.at.micros() }
+pub fn micros_between(from: Passage, to: Passage) -> Int { to.at.micros() - from.at.micros() }
 
 fn passage_at(station: Station, at: Moment) -> Passage {
   Passage { station: station.name, distance_m: station.distance_m, at }
