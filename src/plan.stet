@@ -35,9 +35,13 @@ pub data Plan is Json {
   hold_samples: SampleCount,
   stations: List<Station>,  // in any order
   launch: Launch? = none,
+  expected_speed_m_per_s: MetresPerSecond? = none,
 }
   where 1 <= stations.size <= max_stations, "a run needs 1 to 200 stations",
-    are_distinct(stations), "two stations can't share a name or a distance"
+    are_distinct(stations), "two stations can't share a name or a distance",
+    if expected_speed_m_per_s is some(speed) {
+      0 < speed and speed_m_per_s.min <= speed <= speed_m_per_s.max
+    }, "expected_speed_m_per_s must be above 0, and within the speed bounds"
 
 pub fn Plan.stations_by_distance(self) -> List<Station> {
   claim is_permutation(result, @stations)

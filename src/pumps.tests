@@ -32,6 +32,8 @@ fn launch(earliest: Str, latest: Str) -> Text {
   "\"launch\":\{\"earliest\":\"2027-01-07T{earliest}Z\",\"latest\":\"2027-01-07T{latest}Z\"}"
 }
 
+fn expected_speed(speed: Str) -> Text { "\"expected_speed_m_per_s\":{speed}" }
+
 // Each of `fields` is a name and its value, in JSON.
 fn plan_of(names: [Text], fields: [Text], min_speed: Int = 1) -> Text {
   stations = names.map(name => {
@@ -85,6 +87,11 @@ fn passages(run: Reply) -> Text {
   seen.join(", ")
 }
 
+fn speeds(run: Reply) -> Text {
+  count = run.int_at("report.segments.size")
+  List.filled_by(count, i => run.json_at("report.segments.{i}.speed_m_per_s")).join(" ")
+}
+
 // The unseen stations, each with its `steps_rejected`.
 fn unseen(run: Reply) -> Text {
   List
@@ -103,7 +110,7 @@ test "with neither field, a pump takes the pig's place, and the reply has nothin
     expect run.json_at("report.passages")
       == `[{"station":"launcher","distance_m":0,"at":"2027-01-07T06:02:00.000Z"}]`
     expect unseen(run) == "valve 1, receiver 1"
-    expect not run.contains("\"launch\"")
+    expect not run.contains("\"launch\"") and not run.contains("expected_speed")
   })
 }
 
@@ -161,5 +168,80 @@ test "a launch's times may have any zone, and count to the microsecond" {
     `"launch":{"earliest":"2027-01-07T07:30:00.0000009+01:00","latest":"2027-01-07T06:30:00Z"}`
   with_server(() => {
     expect passages(replay(sign_up("ann"), only("launcher", [2, 30]), [field])) == "launcher 06:30"
+  })
+}
+
+test "with an expected speed, the track with the most passages is reported" {
+  with_server(() => {
+    run = replay(sign_up("ann"), early_pump(), [expected_speed("2")])
+    expect passages(run) == "launcher 06:30, valve 06:40, receiver 06:50"
+    expect speeds(run) == "2.000 2.000" and unseen(run) == ""
+    expect run.json_at("plan.expected_speed_m_per_s") == "2.000"
+  })
+}
+
+test "of two longest tracks, the one that misses less is reported, or else the earlier" {
+  with_server(() => {
+    ann = sign_up("ann")
+    run = replay(ann, line([10], [16, 21], [30]), [expected_speed("2")])
+    expect passages(run) == "launcher 06:10, valve 06:21, receiver 06:30"
+    expect speeds(run) == "1.818 2.222"
+
+    tied = replay(ann, line([10], [18, 22], [30]), [expected_speed("2")])
+    expect passages(tied) == "launcher 06:10, valve 06:18, receiver 06:30"
+  })
+}
+
+test "a station is skipped for a smaller miss, but not if that costs a passage" {
+  with_server(() => {
+    ann = sign_up("ann")
+    run = replay(ann, line([10], [28], [30]), [expected_speed("2")])
+    expect passages(run) == "launcher 06:10, receiver 06:30"
+    expect unseen(run) == "valve 1"
+
+    longer = replay(ann, line([10], [28], [30, 33]), [expected_speed("2")])
+    expect passages(longer) == "launcher 06:10, valve 06:28, receiver 06:33"
+    expect speeds(longer) == "1.111 4.000"
+  })
+}
+
+test "with both fields, a step that's out of reach is in no track, but counts as rejected" {
+  with_server(() => {
+    fields = [expected_speed("2"), launch("06:25:00", "06:29:59")]
+    run = replay(sign_up("ann"), early_pump().reversed(), fields)
+    expect passages(run) == "valve 06:40, receiver 06:50"
+    expect unseen(run) == "launcher 2"
+  })
+}
+
+test "with an expected speed and no steps in reach, every station is unseen" {
+  with_server(() => {
+    fields = [expected_speed("2"), launch("06:55:00", "06:55:00")]
+    run = replay(sign_up("ann"), line([2, 30], [], [50]), fields)
+    expect passages(run) == "" and speeds(run) == ""
+    expect unseen(run) == "launcher 2, valve 0, receiver 1"
+  })
+}
+
+test "an expected speed is above 0, within the bounds, and has up to three decimals" {
+  with_server(() => {
+    ann = sign_up("ann")
+    for speed in ["0.999", "4.001", "2.0005", "-2", "1001", "true"] {
+      expect refusal(ann, expected_speed(speed)).contains("expected_speed_m_per_s")
+    }
+
+    expect refusal(ann, expected_speed("0"), min_speed: 0).contains("expected_speed_m_per_s")
+    for speed in ["1", "4"] {
+      expect ann.post("/runs", plan_of(["valve"], [expected_speed(speed)])).status() == 201
+    }
+  })
+}
+
+test "a field that's null counts as left out" {
+  with_server(() => {
+    ann = sign_up("ann")
+    run = replay(ann, early_pump(), [`"launch":null`, expected_speed("null")])
+    plain = replay(ann, early_pump(), [])
+    for part in ["plan", "report"] { expect run.json_at(part) == plain.json_at(part) }
   })
 }

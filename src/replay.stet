@@ -7,6 +7,7 @@ import ./detector { Detector }
 import ./plan { Plan, Station, StationName }
 import ./pressure_log { BadLog }
 import ./state { database, Run }
+import ./survey
 import ./track { Track }
 
 // The server couldn't read its copy of a log. The cause doesn't say whether that will pass, since a
@@ -38,12 +39,12 @@ pub fn replay(run: Run) -> Track {
   claim before read_steps(from, station) { from.logs.has(station.name) }
   claim if succeeds { result.is_for(run.plan) }
 
-  // `follow` is given nothing else. The claims below rest on this one.
+  // `follow` and `gather` are given nothing else. The claims below rest on this one.
   claim not any track.ask(station, _) returned steps { not are_steps_in_log(steps, run, station) }
 
-  // Each station's passage is the first step in its own log that fits, and it's unseen if none
-  // does.
-  claim if succeeds {
+  // With no expected speed, each station's passage is the first step in its own log that's in reach
+  // and fits, and it's unseen if none does.
+  claim if succeeds and run.plan.expected_speed_m_per_s is none {
     every station in run.plan.stations {
       any read_file(file) returned log {
         run.logs.get(station.name) == file
@@ -80,7 +81,12 @@ pub fn replay(run: Run) -> Track {
     any read_file(_) returned log { pressure_log.parse(log) fails _ }
   }
 
-  track.follow(run.plan, station => read_steps(run, station))
+  speed = run.plan.expected_speed_m_per_s
+    else return track.follow(run.plan, station => read_steps(run, station))
+
+  findings = survey.gather(run.plan, station => read_steps(run, station))
+  cores.compute(() => survey.choose(findings, run.plan.speed_m_per_s, speed))
+    else fail error.new(503, "canceled")
 }
 
 fn read_steps(run: Run, station: Station) -> List<Moment> {

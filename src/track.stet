@@ -18,8 +18,18 @@ pub type Track {
 
 pub Track is store.Row
 
+pub fn Track.new(
+  bounds: SpeedBounds,
+  take passages: List<Passage>,
+  take unseen: List<Unseen>,
+) -> Track {
+  proved require every i in 1..passages.size { is_plausible(passages[i - 1], passages[i], bounds) }
+
+  Track { bounds, passages, unseen }
+}
+
 // The rule, as the spec has it. A speed's units are millimetres a second, and nothing is rounded.
-spec fn is_plausible(from: Passage, to: Passage, bounds: SpeedBounds) -> Bool {
+pub spec fn is_plausible(from: Passage, to: Passage, bounds: SpeedBounds) -> Bool {
   millimetres = (to.distance_m - from.distance_m) * 1000
   micros = to.at.micros() - from.at.micros()
   from.distance_m < to.distance_m
@@ -41,7 +51,7 @@ pub fn nanometres_between(from: Passage, to: Passage) -> Int {
 
 pub fn micros_between(from: Passage, to: Passage) -> Int { to.at.micros() - from.at.micros() }
 
-fn passage_at(station: Station, at: Moment) -> Passage {
+pub fn passage_at(station: Station, at: Moment) -> Passage {
   Passage { station: station.name, distance_m: station.distance_m, at }
 }
 
@@ -229,8 +239,9 @@ pub fn follow<E>(plan: Plan, steps_at: fn(Station) -> List<Moment> fails E) -> T
   track
 }
 
-// A claim can't name the calls of a parameter, so `follow` makes them through this.
-fn ask<E>(station: Station, steps_at: fn(Station) -> List<Moment> fails E) -> List<Moment> fails E {
+// A claim can't name the calls of a parameter, so they're made through this.
+pub fn ask<E>(station: Station, steps_at: fn(Station) -> List<Moment> fails E) -> List<Moment>
+    fails E {
   steps_at(station)
 }
 
