@@ -1,8 +1,8 @@
 // Telling the pig from a pump that starts, through the whole server.
-import json
+import json { Json }
 import time
-import server/scenarios { Reply, TestClient }
-import ./clients { replay_run, sign_up, with_server }
+import server/scenarios { Reply, TestClient, kill, start }
+import ./clients { log_in, replay_run, sign_up, with_server }
 
 with scenarios
 
@@ -14,7 +14,7 @@ const distances: Map<Text, Int> =
 
 // A sample every ten seconds from 06:00, for at least an hour, with a step at each of these times.
 fn log_of(steps: [Minute]) -> Text {
-  start = time.parse("2027-01-07T06:00:00Z") else panic("that's a time")
+  first = time.parse("2027-01-07T06:00:00Z") else panic("that's a time")
   var raised = List.filled(6 * max(60, (steps.last() else 0) + 2), false)
   for minute in steps {
     for i in 0..4 { raised[6 * minute + i] = true }
@@ -22,7 +22,7 @@ fn log_of(steps: [Minute]) -> Text {
 
   var log = "time,upstream_mbar,downstream_mbar\n"
   for i, is_raised in raised {
-    log.add("{time.format(start + 10s * i)},{if is_raised { 300 } else { 0 }},0\n")
+    log.add("{time.format(first + 10s * i)},{if is_raised { 300 } else { 0 }},0\n")
   }
 
   log
@@ -76,12 +76,22 @@ fn hour_and_minute(at: Str) -> Text {
   at[11..16]
 }
 
-// The passages, as in "launcher 06:10, valve 06:21".
+data SentPassage is Json { station: Text, at: Text, doubtful: Bool?, other_times: List<Text>? }
+
+// The passages, as in "launcher 06:10, valve 06:21" or "valve 06:21 doubtful [06:16]".
 fn passages(run: Reply) -> Text {
-  report = json.parse(run.json_at("report"))
   var seen = List<Text>()
-  for passage in report.at("passages").items() {
-    seen.push("{passage.at("station").text()} {hour_and_minute(passage.at("at").text())}")
+  for passage in json.decode<List<SentPassage>>(run.json_at("report.passages")) {
+    var text = "{passage.station} {hour_and_minute(passage.at)}"
+    if passage.doubtful is some(is_doubtful) {
+      text.add(if is_doubtful { " doubtful" } else { " sure" })
+    }
+
+    if passage.other_times is some(others) {
+      text.add(" [{others.map(at => hour_and_minute(at)).join(" ")}]")
+    }
+
+    seen.push(text)
   }
 
   seen.join(", ")
@@ -174,7 +184,7 @@ test "a launch's times may have any zone, and count to the microsecond" {
 test "with an expected speed, the track with the most passages is reported" {
   with_server(() => {
     run = replay(sign_up("ann"), early_pump(), [expected_speed("2")])
-    expect passages(run) == "launcher 06:30, valve 06:40, receiver 06:50"
+    expect passages(run) == "launcher 06:30 sure [], valve 06:40 sure [], receiver 06:50 sure []"
     expect speeds(run) == "2.000 2.000" and unseen(run) == ""
     expect run.json_at("plan.expected_speed_m_per_s") == "2.000"
   })
@@ -184,11 +194,13 @@ test "of two longest tracks, the one that misses less is reported, or else the e
   with_server(() => {
     ann = sign_up("ann")
     run = replay(ann, line([10], [16, 21], [30]), [expected_speed("2")])
-    expect passages(run) == "launcher 06:10, valve 06:21, receiver 06:30"
+    expect passages(run)
+      == "launcher 06:10 sure [], valve 06:21 doubtful [06:16], receiver 06:30 sure []"
     expect speeds(run) == "1.818 2.222"
 
     tied = replay(ann, line([10], [18, 22], [30]), [expected_speed("2")])
-    expect passages(tied) == "launcher 06:10, valve 06:18, receiver 06:30"
+    expect passages(tied)
+      == "launcher 06:10 sure [], valve 06:18 doubtful [06:22], receiver 06:30 sure []"
   })
 }
 
@@ -196,11 +208,11 @@ test "a station is skipped for a smaller miss, but not if that costs a passage" 
   with_server(() => {
     ann = sign_up("ann")
     run = replay(ann, line([10], [28], [30]), [expected_speed("2")])
-    expect passages(run) == "launcher 06:10, receiver 06:30"
+    expect passages(run) == "launcher 06:10 sure [], receiver 06:30 doubtful []"
     expect unseen(run) == "valve 1"
 
     longer = replay(ann, line([10], [28], [30, 33]), [expected_speed("2")])
-    expect passages(longer) == "launcher 06:10, valve 06:28, receiver 06:33"
+    expect passages(longer) == "launcher 06:10 sure [], valve 06:28 sure [], receiver 06:33 sure []"
     expect speeds(longer) == "1.111 4.000"
   })
 }
@@ -209,7 +221,7 @@ test "with both fields, a step that's out of reach is in no track, but counts as
   with_server(() => {
     fields = [expected_speed("2"), launch("06:25:00", "06:29:59")]
     run = replay(sign_up("ann"), early_pump().reversed(), fields)
-    expect passages(run) == "valve 06:40, receiver 06:50"
+    expect passages(run) == "valve 06:40 sure [], receiver 06:50 sure []"
     expect unseen(run) == "launcher 2"
   })
 }
@@ -220,6 +232,29 @@ test "with an expected speed and no steps in reach, every station is unseen" {
     run = replay(sign_up("ann"), line([2, 30], [], [50]), fields)
     expect passages(run) == "" and speeds(run) == ""
     expect unseen(run) == "launcher 2, valve 0, receiver 1"
+  })
+}
+
+test "a passage has up to five other times, all of them in reach" {
+  with_server(() => {
+    (ann, logs) = (sign_up("ann"), only("launcher", [2, 4, 6, 8, 10, 12, 14]))
+    expect passages(replay(ann, logs, [expected_speed("2")]))
+      == "launcher 06:02 doubtful [06:04 06:06 06:08 06:10 06:12]"
+    expect passages(replay(ann, logs, [expected_speed("2"), launch("06:11:00", "06:14:00")]))
+      == "launcher 06:12 doubtful [06:14]"
+  })
+}
+
+test "the control room's results show the same doubts, even after a restart" {
+  with_server(() => {
+    fields = [expected_speed("2"), launch("06:00:00", "06:10:00")]
+    run = replay(sign_up("ann"), line([10], [16, 21], [30]), fields)
+    expect run.json_at("report.passages.1.doubtful") == "true"
+    expect run.json_at("report.passages.1.other_times") == `["2027-01-07T06:16:00.000Z"]`
+
+    kill()
+    start([])
+    expect log_in("control").get("/results").json_at("runs") == "[{run.body}]"
   })
 }
 

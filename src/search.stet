@@ -4,7 +4,7 @@
 // earliest first, which is also the order that breaks ties. So a step can only be followed by one
 // that's later in the list.
 import ./plan { MetresPerSecond, SpeedBounds }
-import ./track { can_follow, micros_between, nanometres_between, Passage }
+import ./track { can_follow, Doubt, micros_between, nanometres_between, Passage }
 
 // The best of the tracks that begin at some step. `next` is the position of its second step.
 data Onward { passages: Size = 1, miss: i128 = 0, next: Size? = none }
@@ -63,12 +63,50 @@ fn best_start(onward: [Onward]) -> Size? {
   best
 }
 
-// Returns the track with the most passages, and of those, the one with the least total miss.
+// Returns whether each step is in some track of `most` passages, where none is longer. It is if it
+// begins one, or if it follows a step that's in one, and leaves just one passage fewer to come.
+fn mark_longest(steps: [Passage], onward: [Onward], bounds: SpeedBounds, most: Size) -> List<Bool> {
+  var in_longest = List<Bool>()
+  for to in 0..steps.size {
+    goes_on = any from in 0..to {
+      in_longest[from]
+        and onward[from].passages == onward[to].passages + 1
+        and can_follow(steps[from], steps[to], bounds)
+    }
+
+    in_longest.push(onward[to].passages == most or goes_on)
+  }
+
+  in_longest
+}
+
+const max_other_times = 5
+
+// Every longest track has one step for each number of passages to come. So it lacks the chosen step
+// only if it has another with the same number.
+fn doubt_about(chosen: Size, steps: [Passage], onward: [Onward], in_longest: [Bool]) -> Doubt {
+  var is_doubtful = false, other_times = List<Moment>()
+  for at, step in steps {
+    if at == chosen or not in_longest[at] { continue }
+    if onward[at].passages == onward[chosen].passages { is_doubtful = true }
+    if step.distance_m == steps[chosen].distance_m and other_times.size < max_other_times {
+      other_times.push(step.at)
+    }
+  }
+
+  Doubt { is_doubtful, other_times }
+}
+
+// Returns the track with the most passages, and of those, the one with the least total miss. Each
+// of its passages says what doubt there is about it.
 pub fn best_track(steps: [Passage], bounds: SpeedBounds, speed: MetresPerSecond) -> List<Passage> {
   onward = best_from_each(steps, bounds, speed)
-  var passages = List<Passage>(), next = best_start(onward)
+  start = best_start(onward) else return []
+  in_longest = mark_longest(steps, onward, bounds, onward[start].passages)
+
+  var passages = List<Passage>(), next = some(start)
   while next is some(at) {
-    passages.push(steps[at])
+    passages.push(Passage { ..steps[at], doubt: doubt_about(at, steps, onward, in_longest) })
     next = onward[at].next
   }
 

@@ -45,12 +45,31 @@ test "in a tie, the first passage that differs decides, by its station and then 
 // A metre at 3 m/s takes 333,333.3 us. If that were rounded, both misses would be 1 us.
 test "a miss isn't rounded" {
   steps = [0, 333_332, 333_334].map(micros => step(min(micros, 1), Moment.epoch() + 1us * micros))
-  expect best_track(steps, usual_bounds, 3) == [steps[0], steps[2]]
+  expect best_track(steps, usual_bounds, 3).map(passage => passage.at) == [steps[0].at, steps[2].at]
 }
 
 test "a miss may be thousands of years" {
   steps = steps_of([(0, -62_000_000_000), (0, -61_000_000_000), (20_000_000, 253_000_000_000)])
-  expect best_track(steps, SpeedBounds { min: 0, max: 1000 }, 1000) == steps[1..]
+  track = best_track(steps, SpeedBounds { min: 0, max: 1000 }, 1000)
+  expect track.map(passage => passage.at) == [steps[1].at, steps[2].at]
+}
+
+// The doubt about each passage of the best track at 2 m/s, with its other times in seconds.
+fn doubts_of(steps: [(Metres, Int)]) -> List<(Bool, List<Int>)> {
+  best_track(steps_of(steps), usual_bounds, 2).map(passage => {
+    doubt = passage.doubt else panic("every passage says what doubt there is")
+    (doubt.is_doubtful, doubt.other_times.map(at => at.seconds()))
+  })
+}
+
+test "a step that's only in shorter tracks casts no doubt" {
+  expect doubts_of([(0, 0), (1200, 600), (1200, 1100), (2400, 1200)])
+    == [(false, []), (false, []), (false, [])]
+}
+
+test "another time may come from a track in which its station has a different place" {
+  expect doubts_of([(0, 0), (1200, 600), (1200, 5000), (2400, 5900)])
+    == [(true, []), (true, [5000])]
 }
 
 // A slow model, from the ticket's words, which lists every track. Its speeds are whole metres a
@@ -90,7 +109,21 @@ fn Model.report(self, steps: [Passage]) -> List<Passage> {
     (@total_miss(track), track.map(passage => (Int(passage.distance_m), passage.at)))
   })
 
-  ranked[0]
+  ranked[0].map(passage => {
+    others = steps.filter(other => {
+      other.station == passage.station
+        and other != passage
+        and longest.any(track => track.has(other))
+    })
+
+    Passage {
+      ..passage,
+      doubt: Doubt {
+        is_doubtful: longest.any(track => not track.has(passage)),
+        other_times: others.map(other => other.at).sorted().first_items(5),
+      },
+    }
+  })
 }
 
 // A short line and few times make for many ties, and many speeds that are exactly on a bound.
@@ -108,7 +141,7 @@ fn draw_steps(edit rng: random.Rng) -> List<Passage> {
   steps_of(steps)
 }
 
-test "the best track is the one that comes first when every track is listed" (seed: u64) {
+test "the best track and its doubts are those that come from listing every track" (seed: u64) {
   var rng = random.new(seed)
   for _ in 0..20 {
     expected = 1 + rng.below(4)

@@ -3,7 +3,16 @@ import server/store
 import ./plan { Launch, Metres, MetresPerSecond, Plan, SpeedBounds, Station, StationName }
 import ./reach { can_reach, is_in_reach }
 
-pub data Passage { station: StationName, distance_m: Metres, at: Moment }
+pub data Passage {
+  station: StationName,
+  distance_m: Metres,
+  at: Moment,
+  doubt: Doubt? = none,  // if the plan has an expected speed
+}
+
+// A passage is doubtful if some longest track lacks it. `other_times` are the first few of its
+// station's other steps that are in a longest track.
+pub data Doubt { is_doubtful: Bool, other_times: List<Moment> }
 
 // A station with no passage. All of its steps count as rejected, in reach or not.
 pub data Unseen { station: StationName, distance_m: Metres, steps_rejected: Size }

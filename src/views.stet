@@ -29,7 +29,15 @@ pub data RunView is Json {
 }
 
 data Report { passages: List<PassageView>, segments: List<SegmentView>, unseen: List<UnseenView> }
-data PassageView { station: Text, distance_m: Int, at: Moment }
+
+data PassageView {
+  station: Text,
+  distance_m: Int,
+  at: Moment,
+  doubtful: Bool?,             // if the plan has an expected speed
+  other_times: List<Moment>?,  // likewise
+}
+
 data SegmentView { from: Text, to: Text, speed_m_per_s: MetresPerSecond }
 data UnseenView { station: Text, distance_m: Int, steps_rejected: Int }
 
@@ -37,6 +45,13 @@ data UnseenView { station: Text, distance_m: Int, steps_rejected: Int }
 spec fn Report.shows(self, track: Track) -> Bool {
   @passages.map(each => (each.station, each.distance_m, each.at))
       == track.passages.map(each => (each.station, each.distance_m, each.at))
+    and every i, passage in @passages {
+      if track.passages[i].doubt is some(doubt) {
+        passage.doubtful == doubt.is_doubtful and passage.other_times == doubt.other_times
+      } else {
+        passage.doubtful is none and passage.other_times is none
+      }
+    }
     and @unseen.map(each => (each.station, each.distance_m, each.steps_rejected))
       == track.unseen.map(each => (each.station, each.distance_m, each.steps_rejected))
     and @segments.size == max(track.passages.size - 1, 0)
@@ -49,10 +64,12 @@ spec fn Report.shows(self, track: Track) -> Bool {
 
 fn report_of(track: Track) -> Report {
   Report {
-    passages: track.passages.map((Passage { station, distance_m, at }) => PassageView {
+    passages: track.passages.map((Passage { station, distance_m, at, doubt }) => PassageView {
       station,
       distance_m,
       at,
+      doubtful: doubt?.is_doubtful,
+      other_times: doubt?.other_times,
     }),
     segments: track.segments()
       .map((Segment { from, to, speed }) => SegmentView { from, to, speed_m_per_s: speed }),
