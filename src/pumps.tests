@@ -258,6 +258,35 @@ test "the control room's results show the same doubts, even after a restart" {
   })
 }
 
+fn every_two_minutes(count: Size) -> List<Minute> { List.filled_by(count, i => 2 + 2 * i) }
+
+test "with an expected speed, a run fails with 10,001 steps in reach, and finishes with 10,000" {
+  set_time_limit(5m)
+  with_server(() => {
+    ann = sign_up("ann")
+    failed = replay(ann, only("launcher", every_two_minutes(10_001)), [expected_speed("2")])
+    expect failed.text_at("status") == "failed"
+    expect failed.text_at("problem")
+      == "With an expected speed, a run may have 10,000 steps in reach. "
+        + "This one has more, and launcher has the most, with 10,001."
+
+    run = "/runs/{failed.text_at("id")}"
+    expect ann.put("{run}/logs/launcher", log_of(every_two_minutes(10_000)), :text).status() == 204
+    expect passages(replay_run(ann, run))
+      == "launcher 06:02 doubtful [06:04 06:06 06:08 06:10 06:12]"
+  })
+}
+
+test "there's no limit on steps without an expected speed, or on those that are out of reach" {
+  set_time_limit(5m)
+  with_server(() => {
+    (ann, logs) = (sign_up("ann"), only("launcher", every_two_minutes(10_001)))
+    expect passages(replay(ann, logs, [])) == "launcher 06:02"
+    expect passages(replay(ann, logs, [expected_speed("2"), launch("06:00:00", "06:03:00")]))
+      == "launcher 06:02 sure []"
+  })
+}
+
 test "an expected speed is above 0, within the bounds, and has up to three decimals" {
   with_server(() => {
     ann = sign_up("ann")

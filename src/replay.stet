@@ -32,8 +32,8 @@ spec fn are_steps_in_log(steps: [Moment], run: Run, station: Station) -> Bool {
   }
 }
 
-// Fails with a BadLog for the operator to mend, or with an UnreadLog or an Error if the server
-// couldn't do the work.
+// Fails with a BadLog or TooManySteps for the operator to mend, or with an UnreadLog or an Error if
+// the server couldn't do the work.
 pub fn replay(run: Run) -> Track {
   proved require run.has_every_log()
   claim before read_steps(from, station) { from.logs.has(station.name) }

@@ -14,6 +14,7 @@ import ./access
 import ./pressure_log { BadLog }
 import ./replay { UnreadLog }
 import ./state { database, Run, State, Status }
+import ./survey { TooManySteps }
 
 // One start of a run. If the run's status has changed since, the job has nothing to do.
 pub data Job { run_id: Text, owner: Text, status_id: Text, interruptions: Int = 0 }
@@ -98,6 +99,7 @@ fn status_after_replay(job: Job, run: Run) -> Status {
 
   :finished(tasks.isolated(() => replay.replay(run))) catch e {
     if e is BadLog { problem } { return :failed(problem) }
+    if e is TooManySteps(too_many) { return :failed(too_many.problem()) }
     Log.line("couldn't replay run {job.run_id}: {e}")
     may_pass = e is UnreadLog(_)
       | tasks.StopReport { reason: :memory, .. }
