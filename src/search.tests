@@ -72,7 +72,7 @@ test "another time may come from a track in which its station has a different pl
     == [(true, []), (true, [5000])]
 }
 
-// A slow model, from the ticket's words, which lists every track. Its speeds are whole metres a
+// A slow model, written from the rules, which lists every track. Its speeds are whole metres a
 // second and its times are whole seconds.
 data Model { slowest: Int, expected: Int, fastest: Int }
 

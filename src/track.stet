@@ -135,6 +135,10 @@ pub spec fn Passage.is_at(self, station: Station) -> Bool {
   @station == station.name and @distance_m == station.distance_m
 }
 
+pub spec fn Passage.is_same_step(self, other: Passage) -> Bool {
+  @station == other.station and @distance_m == other.distance_m and @at == other.at
+}
+
 // Whether it has the plan's speed bounds, and each of the plan's stations at its own distance. With
 // no more entries than that, it can't name a station twice, or one from another plan.
 pub spec fn Track.is_for(self, plan: Plan) -> Bool {
