@@ -4,10 +4,11 @@ import error
 import server/attachments
 import server/blobs
 import ./detector { Detector }
-import ./plan { Plan, Station, StationName }
+import ./plan { MetresPerSecond, Plan, Station, StationName }
 import ./pressure_log { BadLog }
+import ./reach { is_in_reach }
 import ./state { database, Run }
-import ./survey
+import ./survey { Findings }
 import ./track { Track }
 
 // The server couldn't read its copy of a log. The cause doesn't say whether that will pass, since a
@@ -29,6 +30,15 @@ spec fn are_steps_in_log(steps: [Moment], run: Run, station: Station) -> Bool {
     run.logs.get(station.name) == file
       and pressure_log.parse(log) returns samples
       and steps == detector_for(run.plan, station).step_times(samples)
+  }
+}
+
+// Whether these findings are of all the steps in the station's own log.
+spec fn are_findings_in_log(found: Findings, run: Run) -> Bool {
+  any read_file(file) returned log {
+    run.logs.get(found.station.name) == file
+      and pressure_log.parse(log) returns samples
+      and found.are_from(detector_for(run.plan, found.station).step_times(samples), run.plan)
   }
 }
 
@@ -58,6 +68,21 @@ pub fn replay(run: Run) -> Track {
     }
   }
 
+  // With one, it's the best choice among the steps in reach in all the stations' logs.
+  claim if succeeds and run.plan.expected_speed_m_per_s is some(speed) {
+    any gather(_) returned findings {
+      survey.covers(findings, run.plan)
+        and (every found in findings { are_findings_in_log(found, run) })
+        and survey.is_best_choice(result, findings, speed)
+    }
+  }
+
+  claim if succeeds {
+    every passage in result.passages {
+      (passage.doubt is none) == (run.plan.expected_speed_m_per_s is none)
+    }
+  }
+
   // The harm: a passage is never reported unless that station's log has a step at that very time.
   claim if succeeds {
     every passage in result.passages {
@@ -84,9 +109,54 @@ pub fn replay(run: Run) -> Track {
   speed = run.plan.expected_speed_m_per_s
     else return track.follow(run.plan, station => read_steps(run, station))
 
-  findings = survey.gather(run.plan, station => read_steps(run, station))
-  cores.compute(() => survey.choose(findings, run.plan.speed_m_per_s, speed))
-    else fail error.new(503, "canceled")
+  choose(gather(run), run.plan, speed)
+}
+
+// The search can take a while, so it goes to a helper thread, as the reading of a log does.
+fn choose(findings: List<Findings>, plan: Plan, speed: MetresPerSecond) -> Track {
+  proved require survey.covers(findings, plan)
+  claim if succeeds {
+    result.is_for(plan) and survey.is_best_choice(result, findings, speed)
+  }
+
+  claim if succeeds {
+    every passage in result.passages {
+      passage.doubt is not none and findings.any(found => found.has(passage))
+    }
+  }
+
+  cores.compute(() => survey.choose(findings, plan, speed)) else fail error.new(503, "canceled")
+}
+
+fn gather(run: Run) -> List<Findings> {
+  claim not any track.ask(station, _) returned steps { not are_steps_in_log(steps, run, station) }
+  claim if succeeds { survey.covers(result, run.plan) }
+  claim if succeeds {
+    every found in result { are_findings_in_log(found, run) }
+  }
+
+  claim if succeeds {
+    every found in result {
+      every time in found.in_reach {
+        run.plan.stations.has(found.station)
+          and is_in_reach(run.plan.launch, run.plan.speed_m_per_s, found.station.distance_m, time)
+          and any read_file(file) returned log {
+            run.logs.get(found.station.name) == file
+              and pressure_log.parse(log) returns samples
+              and any at in 0..samples.size {
+                samples[at].at == time
+                  and detector_for(run.plan, found.station).is_step(samples, at)
+              }
+          }
+      }
+    }
+  }
+
+  claim if fails BadLog(_) {
+    any read_file(_) returned log { pressure_log.parse(log) fails _ }
+  }
+
+  survey.gather(run.plan, station => read_steps(run, station))
 }
 
 fn read_steps(run: Run, station: Station) -> List<Moment> {

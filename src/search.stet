@@ -14,10 +14,14 @@ pub spec fn are_nearest_first(steps: [Passage]) -> Bool {
   }
 }
 
+pub spec fn each_follows(track: [Passage], bounds: SpeedBounds) -> Bool {
+  every i in 1..track.size { is_plausible(track[i - 1], track[i], bounds) }
+}
+
 // A track is any choice of steps in which each follows the one before it.
 pub spec fn is_track(track: [Passage], steps: [Passage], bounds: SpeedBounds) -> Bool {
-  (every passage in track { steps.any(step => step.is_same_step(passage)) })
-    and every i in 1..track.size { is_plausible(track[i - 1], track[i], bounds) }
+  each_follows(track, bounds)
+    and every passage in track { steps.any(step => step.is_same_step(passage)) }
 }
 
 // How far a segment's time is from its distance over the expected speed, early or late. It's in
@@ -47,6 +51,14 @@ pub spec fn has_sure_passages(other: [Passage], chosen: [Passage]) -> Bool {
       other.any(each => each.is_same_step(passage))
     }
   }
+}
+
+// Whether `chosen` keeps both of its promises about this other track.
+pub spec fn holds_against(chosen: [Passage], other: [Passage], speed: MetresPerSecond) -> Bool {
+  opaque
+
+  is_no_better(other, chosen, speed)
+    and (other.size < chosen.size or has_sure_passages(other, chosen))
 }
 
 // The best of the tracks that begin at some step. `next` is the position of its second step.

@@ -179,6 +179,15 @@ pub spec fn Track.accounts_for(self, launch: Launch?, station: Station, steps: [
   }
 }
 
+// Whether the station has a passage, or else is unseen with all of its steps rejected.
+pub spec fn Track.has_entry_for(self, station: Station, step_count: Int) -> Bool {
+  @passages.any(passage => passage.is_at(station)) or @unseen.any(each => {
+    each.station == station.name
+      and each.distance_m == station.distance_m
+      and each.steps_rejected == step_count
+  })
+}
+
 pub spec fn Track.is_in_reach_of(self, launch: Launch?) -> Bool {
   every passage in @passages { is_in_reach(launch, @bounds, passage.distance_m, passage.at) }
 }
@@ -216,6 +225,10 @@ pub fn follow<E>(plan: Plan, steps_at: fn(Station) -> List<Moment> fails E) -> T
   }
 
   claim if succeeds { result.is_in_reach_of(plan.launch) }
+  claim if succeeds {
+    every passage in result.passages { passage.doubt is none }
+  }
+
   claim fails == ask failed _
 
   var track = Track { bounds: plan.speed_m_per_s }
@@ -223,6 +236,7 @@ pub fn follow<E>(plan: Plan, steps_at: fn(Station) -> List<Moment> fails E) -> T
   for done, station in stations {
     invariant track.bounds == plan.speed_m_per_s
     invariant track.is_in_reach_of(plan.launch)
+    invariant every passage in track.passages { passage.doubt is none }
     invariant every name: Text {
       track.mentions(name) == stations[..done].count(each => each.name == name)
     }
