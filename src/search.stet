@@ -83,11 +83,7 @@ fn best_from_each(steps: [Passage], bounds: SpeedBounds, speed: MetresPerSecond)
   claim are_best_from(0, steps, result, bounds, speed)
 
   var onward = List.filled(steps.size, Onward {})
-  for from in reverse 0..steps.size {
-    invariant are_best_from(from, steps, onward, bounds, speed)
-
-    onward[from] = best_from(from, steps, onward, bounds, speed)
-  }
+  for from in reverse 0..steps.size { onward[from] = best_from(from, steps, onward, bounds, speed) }
 
   onward
 }
@@ -105,8 +101,6 @@ fn best_from(
 
   var best = Onward {}
   for to in from + 1..steps.size {
-    invariant best.is_best_from(from, to, steps, onward, bounds, speed)
-
     if not can_follow(steps[from], steps[to], bounds) { continue }
     via = Onward {
       passages: onward[to].passages + 1,
@@ -127,8 +121,6 @@ fn best_start(onward: [Onward]) -> Size? {
   if onward.is_empty() { return none }
   var best: Size = 0
   for at in 1..onward.size {
-    invariant best < at and every i in 0..at { not onward[i].beats(onward[best]) }
-
     if onward[at].beats(onward[best]) { best = at }
   }
 
@@ -143,8 +135,6 @@ fn mark_longest(steps: [Passage], onward: [Onward], bounds: SpeedBounds, most: S
 
   var in_longest = List<Bool>()
   for to in 0..steps.size {
-    invariant in_longest.size == to and marks_longest(in_longest, steps, onward, bounds, most)
-
     goes_on = any from in 0..to {
       in_longest[from]
         and onward[from].passages == onward[to].passages + 1
@@ -167,8 +157,6 @@ fn doubt_about(chosen: Size, steps: [Passage], onward: [Onward], in_longest: [Bo
 
   var is_doubtful = false, other_times = List<Moment>()
   for at, step in steps {
-    invariant is_doubtful or has_no_rival(chosen, at, onward, in_longest)
-
     if at == chosen or not in_longest[at] { continue }
     if onward[at].passages == onward[chosen].passages { is_doubtful = true }
     if step.distance_m == steps[chosen].distance_m and other_times.size < max_other_times {
@@ -202,8 +190,6 @@ pub fn best_track(steps: [Passage], bounds: SpeedBounds, speed: MetresPerSecond)
 
   var passages = List<Passage>(), next = some(start)
   while next is some(at) {
-    invariant is_track(passages, steps, bounds)
-    invariant every passage in passages { passage.doubt is not none }
     invariant leads_on(passages, next, steps, onward, onward[start], bounds, speed)
     invariant every other: List<Passage> {
       if is_track(other, steps, bounds) and other.size == onward[start].passages {

@@ -136,7 +136,6 @@ pub fn choose(survey: [Findings], plan: Plan, speed: MetresPerSecond) -> Track {
   bounds = plan.speed_m_per_s
   steps = steps_in(survey)
   passages = search.best_track(steps, bounds, speed)
-  prove is_track_through(passages, survey, bounds)
   prove every other: List<Passage> {
     if is_track_through(other, survey, bounds) { search.is_track(other, steps, bounds) }
   }

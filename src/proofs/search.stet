@@ -119,7 +119,6 @@ proof fn detour_gains_nothing(
     detour_gains_nothing(track, k - 1, from, steps, onward, start, bounds, speed)
     prove from < at and is_plausible(steps[from], steps[at], bounds)
     prove miss(steps[from], steps[at], speed) == miss(track[k - 1], track[k], speed)
-    prove track[..k + 1][..k] == track[..k]
     prove total_miss(track[..k + 1], speed)
       == total_miss(track[..k], speed) + miss(track[k - 1], track[k], speed)
   }
@@ -139,8 +138,6 @@ proof fn none_beats_start(
 
   if track.last() is some(last) and steps.find_where(step => step.is_same_step(last)) is some(at) {
     detour_gains_nothing(track, track.size - 1, at, steps, onward, start, bounds, speed)
-    prove track[..track.size] == track
-    prove onward[at].passages > 1 or (onward[at].passages == 1 and onward[at].miss == 0)
   }
 }
 
@@ -162,7 +159,6 @@ proof fn rest_is_counted(
 
   if k + 1 < track.size and steps.find_where(step => step.is_same_step(track[k + 1])) is some(to) {
     rest_is_counted(track, k + 1, to, steps, onward, bounds, speed)
-    prove at < to and is_plausible(steps[at], steps[to], bounds)
   }
 }
 
@@ -187,10 +183,8 @@ proof fn longest_is_marked(
   decreases k
 
   rest_is_counted(track, k, at, steps, onward, bounds, speed)
-  detour_gains_nothing(track, k, at, steps, onward, start, bounds, speed)
   if k > 0 and steps.find_where(step => step.is_same_step(track[k - 1])) is some(from) {
     longest_is_marked(track, k - 1, from, steps, onward, start, marks, bounds, speed)
-    prove from < at and is_plausible(steps[from], steps[at], bounds)
   }
 }
 

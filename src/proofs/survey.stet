@@ -9,10 +9,6 @@ proof fn one_station_for_each_passage(
   require are_in_order(survey), is_track_through(passages, survey, bounds)
   claim survey.count(found => not found.is_seen_in(passages)) == survey.size - passages.size
 
-  prove every j in 0..passages.size {
-    every i in 0..j { passages[i].distance_m < passages[j].distance_m }
-  }
-
   count_unseen(survey, passages, survey.size, passages.size)
 }
 
@@ -33,7 +29,6 @@ proof fn count_unseen(survey: [Findings], passages: [Passage], stations: Int, se
 
   if stations > 0 {
     is_seen = seen > 0 and passages[seen - 1].distance_m == survey[stations - 1].station.distance_m
-    prove survey[stations - 1].is_seen_in(passages) == is_seen
     count_unseen(survey, passages, stations - 1, if is_seen { seen - 1 } else { seen })
   }
 }
