@@ -80,6 +80,37 @@ doesn't hide it.
 A run has up to 200 stations and 1 GiB of logs, each of up to 32 MiB. A window or a hold is 1 to
 1,000 samples. An operator may keep 10,000 runs, 100,000 logs and 64 GiB.
 
+## Telling the pig from a pump
+
+A pump that starts makes a step too. By default a station's passage is its earliest step that fits
+the passage before, so a pump can take the pig's place. A plan has two optional fields to prevent
+that, alone or together. One that breaks its rules gets 400, with a message that names it.
+
+    "launch": {"earliest": "2027-01-07T06:25:00Z", "latest": "2027-01-07T06:30:00Z"},
+    "expected_speed_m_per_s": 2
+
+**`launch`** says when the pig left 0 m, whether or not a station is there. Both times are needed,
+and they may be equal. A step at 0 m is *in reach* if it's between them, ends included. One farther
+on is in reach if a pig that left between them would get there then, at a speed within the bounds.
+Only a step in reach can be a passage. Without `launch`, every step is in reach.
+
+**`expected_speed_m_per_s`** has up to three decimals, and is above 0 and within the bounds. A *track*
+is any choice of steps in reach in which each is farther and later than the one before, at a speed
+within the bounds. It may skip any station. The *longest* tracks have the most passages, and the
+report is the one of those with the least total miss. A segment's miss is how far its time is from
+its distance over the expected speed, early or late. In a tie, the first passage that differs
+decides: the nearer station wins, and then the earlier time. Each passage then has two more fields:
+
+- `doubtful` is true if some longest track lacks this very passage.
+- `other_times` has the times of this station's other steps that are in some longest track, earliest
+  first, and only the first five.
+
+**A false step that lengthens the track is taken, and needn't be marked.** So at a station that
+missed the pig, a pump that starts at a plausible time is reported with `"doubtful":false`.
+
+With an expected speed, a run may have 10,000 steps in reach, over all its stations. With more it
+fails, and its `problem` names the station that has the most. Without that speed, there's no limit.
+
 ## What's proved
 The proofs are about calls that return, and trust Stet's libraries, such as the store.
 
@@ -90,8 +121,15 @@ The proofs are about calls that return, and trust Stet's libraries, such as the 
   threshold and the run's window and hold.
 - No step comes within `window_samples` samples after a raised sample. A log that's steady apart from
   one jump has at most one step, if its noise spans less than the threshold.
-- It's the earliest such step that fits the nearest passage before it on the line. A station is
-  unseen only if none fits, and then all of its steps count as rejected.
+- No passage is out of reach of the launch. Past 0 m, a step is in reach just when a pig that left
+  during the launch could have made it.
+- Without an expected speed, a passage is its station's earliest step in reach that fits the nearest
+  passage before it on the line. A station is unseen only if none does.
+- With an expected speed, no track has more passages than the report, and none with as many has a
+  smaller miss. A passage marked `"doubtful":false` is in every longest track. How ties are broken,
+  that a doubtful passage really is in doubt, and what's in `other_times` are only tested.
+- A passage has `doubtful` and `other_times` if and only if its plan has an expected speed.
+- All of an unseen station's steps count as rejected, in reach or not.
 - A report names each of its plan's stations exactly once, at its distance, and names no other.
 - Each segment joins two consecutive passages. Its speed is their distance over their time, to the
   nearest 0.001 m/s, with halves rounded up.
@@ -128,6 +166,11 @@ These trust sign-in, and each route to pass its real caller to its lookup.
 - Reading a log's bytes from the disk, reading its values from CSV, and writing a report as JSON.
 - A clean rise is reported at its own sample or not at all. A noisy one is reported at its own
   sample if it clears the threshold by more than its noise, and has a whole window before it.
+- With an expected speed, the passages, `doubtful` and `other_times` agree with a model that lists
+  every track, on short lines with many ties.
+- A bad `launch` or expected speed is refused by name.
+- A run with too many steps in reach names the right station, unless one of its logs can't be read.
+  Choosing among 10,000 takes under ten seconds, and was measured at about half a second.
 - A started run finishes despite crashes, power losses, a full disk or a passing fault. If one of
   its logs has been lost or damaged on the disk, it fails, and names the log.
 - Operators take turns at the four workers. A job that has begun runs to its end, so a run may wait
@@ -143,4 +186,5 @@ These trust sign-in, and each route to pass its real caller to its lookup.
 
 ## What's checked at run time
 The limits on sizes and counts. Tests go just past those on stations, on a log's size, on a run's
-logs and on an operator's runs. None reaches an operator's 100,000 logs or 64 GiB.
+logs, on its steps in reach and on an operator's runs. None reaches an operator's 100,000 logs or
+64 GiB.
