@@ -19,6 +19,7 @@ None.
     smaller miss.
 12. A passage marked `"doubtful":false` is in every longest track.
 13. No passage is out of reach of my launch.
+14. A passage's time, plus its station's `clock_ahead_s`, is the time of a step in that station's log.
 
 ## Other rules
 - Distances are whole metres, and two stations of a run can't share a distance or a name.
@@ -33,7 +34,10 @@ None.
 - A run is replayed by the rule for steps that the server has when its job runs, even if it was
   queued before an upgrade.
 - A log's times are kept to the microsecond. Finer digits are dropped, so two samples in the same
-  microsecond fail the run. So does a time that's outside the years 0 to 9999 in UTC.
+  microsecond fail the run. So does a time that's outside the years 0 to 9999 in UTC, either as it's
+  written or once it's corrected, whether or not it's a step's.
+- Passages are chosen by their true times, so the speed bounds, a launch's reach and a track's miss
+  all go by those. A launch's own times are taken as true, whatever the launcher's clock says.
 - A log's other columns are ignored, but the whole log has to be UTF-8, and two columns can't have
   the same name. Its last row needs no line end, so a file that was cut in the middle of its last
   number is read as it stands.
