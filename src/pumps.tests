@@ -1,115 +1,12 @@
 // Telling the pig from a pump that starts, through the whole server.
-import json { Json }
-import time
-import server/scenarios { Reply, TestClient, kill, start }
+import server/scenarios { TestClient, kill, start }
 import ./clients { log_in, replay_run, sign_up, with_server }
+import ./north_line {
+  Logged, Minute, expected_speed, launch, line, log_of, only, passages, plan_of, replay, speeds,
+  unseen,
+}
 
 with scenarios
-
-// Minutes after 06:00.
-type Minute = Size
-
-const distances: Map<Text, Int> =
-  Map.of_pairs([("launcher", 0), ("valve", 1200), ("receiver", 2400)])
-
-// A sample every ten seconds from 06:00, for at least an hour, with a step at each of these times.
-fn log_of(steps: [Minute]) -> Text {
-  first = time.parse("2027-01-07T06:00:00Z") else panic("that's a time")
-  var raised = List.filled(6 * max(60, (steps.last() else 0) + 2), false)
-  for minute in steps {
-    for i in 0..4 { raised[6 * minute + i] = true }
-  }
-
-  var log = "time,upstream_mbar,downstream_mbar\n"
-  for i, is_raised in raised {
-    log.add("{time.format(first + 10s * i)},{if is_raised { 300 } else { 0 }},0\n")
-  }
-
-  log
-}
-
-fn launch(earliest: Str, latest: Str) -> Text {
-  "\"launch\":\{\"earliest\":\"2027-01-07T{earliest}Z\",\"latest\":\"2027-01-07T{latest}Z\"}"
-}
-
-fn expected_speed(speed: Str) -> Text { "\"expected_speed_m_per_s\":{speed}" }
-
-// Each of `fields` is a name and its value, in JSON.
-fn plan_of(names: [Text], fields: [Text], min_speed: Int = 1) -> Text {
-  stations = names.map(name => {
-    json.object()
-      .put("name", name)
-      .put("distance_m", distances[name])
-      .put("threshold_mbar", 100)
-      .finish()
-  })
-
-  usual: List<Text> = [
-    `"title":"north line","window_samples":4,"hold_samples":1`,
-    "\"speed_m_per_s\":\{\"min\":{min_speed},\"max\":4}",
-    "\"stations\":[{stations.join(",")}]",
-  ]
-
-  "\{{(usual + fields).join(",")}}"
-}
-
-data Logged { station: Text, steps: List<Minute> }
-
-fn only(station: Str, steps: [Minute]) -> List<Logged> { [Logged { station, steps }] }
-
-fn line(launcher: [Minute], valve: [Minute], receiver: [Minute]) -> List<Logged> {
-  only("launcher", launcher) + only("valve", valve) + only("receiver", receiver)
-}
-
-fn replay(operator: TestClient, logs: [Logged], fields: [Text], min_speed: Int = 1) -> Reply {
-  plan = plan_of(logs.map(log => log.station), fields, min_speed)
-  run = "/runs/{operator.post("/runs", plan).text_at("id")}"
-  for log in logs {
-    expect operator.put("{run}/logs/{log.station}", log_of(log.steps), :text).status() == 204
-  }
-
-  replay_run(operator, run)
-}
-
-fn hour_and_minute(at: Str) -> Text {
-  expect at.starts_with("2027-01-07T") and at.ends_with(":00.000Z")
-  at[11..16]
-}
-
-data SentPassage is Json { station: Text, at: Text, doubtful: Bool?, other_times: List<Text>? }
-
-// The passages, as in "launcher 06:10, valve 06:21" or "valve 06:21 doubtful [06:16]".
-fn passages(run: Reply) -> Text {
-  var seen = List<Text>()
-  for passage in json.decode<List<SentPassage>>(run.json_at("report.passages")) {
-    var text = "{passage.station} {hour_and_minute(passage.at)}"
-    if passage.doubtful is some(is_doubtful) {
-      text.add(if is_doubtful { " doubtful" } else { " sure" })
-    }
-
-    if passage.other_times is some(others) {
-      text.add(" [{others.map(at => hour_and_minute(at)).join(" ")}]")
-    }
-
-    seen.push(text)
-  }
-
-  seen.join(", ")
-}
-
-fn speeds(run: Reply) -> Text {
-  count = run.int_at("report.segments.size")
-  List.filled_by(count, i => run.json_at("report.segments.{i}.speed_m_per_s")).join(" ")
-}
-
-// The unseen stations, each with its `steps_rejected`.
-fn unseen(run: Reply) -> Text {
-  List
-    .filled_by(run.int_at("report.unseen.size"), i => {
-      "{run.text_at("report.unseen.{i}.station")} {run.int_at("report.unseen.{i}.steps_rejected")}"
-    })
-    .join(", ")
-}
 
 // A pump starts at the launcher, long before the pig leaves.
 fn early_pump() -> List<Logged> { line([2, 30], [40], [50]) }
