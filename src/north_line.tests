@@ -32,26 +32,25 @@ pub fn launch(earliest: Str, latest: Str) -> Text {
 
 pub fn expected_speed(speed: Str) -> Text { "\"expected_speed_m_per_s\":{speed}" }
 
-// Each of `fields` is a name and its value, in JSON.
-pub fn plan_of(names: [Text], fields: [Text], min_speed: Int = 1) -> Text {
-  stations = names.map(name => {
-    json.object()
-      .put("name", name)
-      .put("distance_m", distances[name])
-      .put("threshold_mbar", 100)
-      .finish()
-  })
+// The steps are by the logger's own clock, and `clock_ahead_s` is any JSON.
+pub data Logged { station: Text, steps: List<Minute>, clock_ahead_s: Text? = none }
 
+fn station_of(log: Logged) -> Text {
+  clock = log.clock_ahead_s.map(value => ",\"clock_ahead_s\":{value}") else ""
+  place = "\"name\":\"{log.station}\",\"distance_m\":{distances[log.station]}"
+  "\{{place},\"threshold_mbar\":100{clock}}"
+}
+
+// Each of `fields` is a name and its value, in JSON.
+pub fn plan_of(logs: [Logged], fields: [Text], min_speed: Int = 1) -> Text {
   usual: List<Text> = [
     `"title":"north line","window_samples":4,"hold_samples":1`,
     "\"speed_m_per_s\":\{\"min\":{min_speed},\"max\":4}",
-    "\"stations\":[{stations.join(",")}]",
+    "\"stations\":[{logs.map(station_of).join(",")}]",
   ]
 
   "\{{(usual + fields).join(",")}}"
 }
-
-pub data Logged { station: Text, steps: List<Minute> }
 
 pub fn only(station: Str, steps: [Minute]) -> List<Logged> { [Logged { station, steps }] }
 
@@ -60,7 +59,7 @@ pub fn line(launcher: [Minute], valve: [Minute], receiver: [Minute]) -> List<Log
 }
 
 pub fn replay(operator: TestClient, logs: [Logged], fields: [Text], min_speed: Int = 1) -> Reply {
-  plan = plan_of(logs.map(log => log.station), fields, min_speed)
+  plan = plan_of(logs, fields, min_speed)
   run = "/runs/{operator.post("/runs", plan).text_at("id")}"
   for log in logs {
     expect operator.put("{run}/logs/{log.station}", log_of(log.steps), :text).status() == 204

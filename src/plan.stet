@@ -11,6 +11,7 @@ pub type Metres = Int where 0 <= it <= 20_000_000
 pub type MetresPerSecond = Decimal(3) where 0 <= it <= 1000
 pub type Threshold = Int where 1 <= it <= 10_000_000  // in millibars
 pub type SampleCount = Int where 1 <= it <= 1000
+pub type SecondsAhead = Int where -86_400 <= it <= 86_400
 
 pub const max_stations = 200
 
@@ -18,7 +19,13 @@ fn is_station_name(name: Str) -> Bool {
   1 <= name.size <= 64 and name.bytes.all(c => c is 'a'..='z' | 'A'..='Z' | '0'..='9' | '-' | '_')
 }
 
-pub data Station is Json { name: StationName, distance_m: Metres, threshold_mbar: Threshold }
+pub data Station is Json {
+  name: StationName,
+  distance_m: Metres,
+  threshold_mbar: Threshold,
+  // of the true time, so it's negative if the logger is behind
+  clock_ahead_s: SecondsAhead? = none,
+}
 
 // Both ends are plausible speeds.
 pub data SpeedBounds is Json { min: MetresPerSecond, max: MetresPerSecond }

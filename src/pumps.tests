@@ -47,7 +47,7 @@ test "a launch needs no station at 0 m" {
 
 // Returns the message that a plan with this field is refused with.
 fn refusal(operator: TestClient, field: Text, min_speed: Int = 1) -> Text {
-  reply = operator.post("/runs", plan_of(["valve"], [field], min_speed))
+  reply = operator.post("/runs", plan_of(only("valve", []), [field], min_speed))
   expect reply.status() == 400
   reply.text_at("message")
 }
@@ -193,7 +193,7 @@ test "an expected speed is above 0, within the bounds, and has up to three decim
 
     expect refusal(ann, expected_speed("0"), min_speed: 0).contains("expected_speed_m_per_s")
     for speed in ["1", "4"] {
-      expect ann.post("/runs", plan_of(["valve"], [expected_speed(speed)])).status() == 201
+      expect ann.post("/runs", plan_of(only("valve", []), [expected_speed(speed)])).status() == 201
     }
   })
 }
