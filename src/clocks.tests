@@ -1,7 +1,9 @@
 // Allowing for a logger whose clock is off, through the whole server.
-import server/scenarios
-import ./clients { sign_up, with_server }
-import ./north_line { Logged, line, plan_of }
+import server/scenarios { kill, start }
+import ./clients { log_in, sign_up, with_server }
+import ./north_line {
+  Logged, expected_speed, launch, line, log_of, only, passages, plan_of, replay, speeds, unseen,
+}
 
 with scenarios
 
@@ -47,5 +49,101 @@ test "a clock_ahead_s that isn't a whole number from -86400 to 86400 is refused 
       reply = ann.post("/runs", plan_of(with_valve_clock(fast_valve(), ahead), []))
       expect reply.status() == 400 and reply.text_at("message").contains("clock_ahead_s")
     }
+  })
+}
+
+test "a clock that's left out, null or 0 is right" {
+  with_server(() => {
+    ann = sign_up("ann")
+    plain = replay(ann, fast_valve(), [])
+    expect passages(plain) == "launcher 06:10, valve 06:22, receiver 06:30"
+    expect speeds(plain) == "1.667 2.500" and not plain.contains("clock")
+    for ahead in ["null", "0"] {
+      run = replay(ann, with_valve_clock(fast_valve(), ahead), [])
+      expect run.json_at("report") == plain.json_at("report")
+    }
+  })
+}
+
+test "a fast clock is corrected in the report and the results, even after a restart, but not in the log" {
+  with_server(() => {
+    ann = sign_up("ann")
+    run = replay(ann, with_valve_clock(fast_valve(), "120"), [])
+    expect run.json_at("report.passages.1")
+      == `{"station":"valve","distance_m":1200,"at":"2027-01-07T06:20:00.000Z"}`
+    expect speeds(run) == "2.000 2.000"
+    expect run.int_at("plan.stations.1.clock_ahead_s") == 120
+    expect log_in("control").get("/results").json_at("runs") == "[{run.body}]"
+
+    kill()
+    start([])
+    path = "/runs/{run.text_at("id")}"
+    expect ann.get(path).body == run.body
+    expect ann.get("{path}/logs/valve").body == log_of([22])
+  })
+}
+
+test "a clock that's behind has a negative clock_ahead_s" {
+  with_server(() => {
+    run = replay(sign_up("ann"), with_valve_clock(line([10], [18], [30]), "-120"), [])
+    expect passages(run) == "launcher 06:10, valve 06:20, receiver 06:30"
+    expect speeds(run) == "2.000 2.000"
+  })
+}
+
+test "every clock may be off, by up to a day either way" {
+  (ahead, hour) =
+    each(("3600", "2027-01-07T05"), ("86400", "2027-01-06T06"), ("-86400", "2027-01-08T06"))
+
+  with_server(() => {
+    logs = line([10], [20], [30]).map(log => Logged { ..log, clock_ahead_s: ahead })
+    run = replay(sign_up("ann"), logs, [])
+    for i, minute in [10, 20, 30] {
+      expect run.text_at("report.passages.{i}.at") == "{hour}:{minute}:00.000Z"
+    }
+
+    expect speeds(run) == "2.000 2.000"
+  })
+}
+
+test "a passage's other times are corrected too" {
+  with_server(() => {
+    logs = with_valve_clock(line([10], [17, 22], [30]), "60")
+    run = replay(sign_up("ann"), logs, [expected_speed("2")])
+    expect passages(run)
+      == "launcher 06:10 sure [], valve 06:21 doubtful [06:16], receiver 06:30 sure []"
+    expect speeds(run) == "1.818 2.222"
+  })
+}
+
+test "the speed bounds and a track's miss go by true times" {
+  with_server(() => {
+    ann = sign_up("ann")
+
+    // By the valve's clock, only the first of its steps fits. In truth, only the second does.
+    summer_time = replay(ann, with_valve_clock(line([10], [20, 80], [30]), "3600"), [])
+    expect passages(summer_time) == "launcher 06:10, valve 06:20, receiver 06:30"
+
+    too_soon = replay(ann, with_valve_clock(line([10], [15], [30]), "1"), [])
+    expect unseen(too_soon) == "valve 1"
+
+    logs = with_valve_clock(line([10], [20, 24], [30]), "240")
+    expect passages(replay(ann, logs, [expected_speed("2")]))
+      == "launcher 06:10 sure [], valve 06:20 doubtful [06:16], receiver 06:30 sure []"
+  })
+}
+
+test "a launch is in true time, and so are the steps that are in its reach" {
+  with_server(() => {
+    (ann, fields) = (sign_up("ann"), [launch("06:10:00", "06:10:00")])
+    logs = [Logged { station: "launcher", steps: [10, 12], clock_ahead_s: "120" }]
+    run = replay(ann, logs, fields)
+    expect passages(run) == "launcher 06:10"
+    expect run.text_at("plan.launch.earliest") == "2027-01-07T06:10:00Z"
+    expect passages(replay(ann, logs, fields + [expected_speed("2")])) == "launcher 06:10 sure []"
+
+    // The valve is in reach from 06:15 to 06:30.
+    expect passages(replay(ann, with_valve_clock(only("valve", [16, 32]), "120"), fields))
+      == "valve 06:30"
   })
 }

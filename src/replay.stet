@@ -3,6 +3,7 @@ import cores
 import error
 import server/attachments
 import server/blobs
+import ./clock
 import ./detector { Detector }
 import ./plan { MetresPerSecond, Plan, Station, StationName }
 import ./pressure_log { BadLog }
@@ -179,6 +180,7 @@ fn read_file(file: attachments.File) -> List<u8> {
   bytes
 }
 
+// Returns true times, so nothing that chooses or shows a passage has to know about clocks.
 fn step_times(plan: Plan, station: Station, log: [u8]) -> List<Moment> {
   claim if succeeds {
     pressure_log.parse(log) returns samples
@@ -208,5 +210,5 @@ fn step_times(plan: Plan, station: Station, log: [u8]) -> List<Moment> {
     every i in 0..j { samples[i].at < samples[j].at }
   }
 
-  detector.find_steps(samples).map(position => samples[position].at)
+  detector.find_steps(samples).map(position => clock.true_time(station, samples[position].at))
 }
