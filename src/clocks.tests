@@ -1,6 +1,6 @@
 // Allowing for a logger whose clock is off, through the whole server.
-import server/scenarios { kill, start }
-import ./clients { log_in, sign_up, with_server }
+import server/scenarios { Reply, TestClient, kill, start }
+import ./clients { log_in, replay_run, sign_up, with_server }
 import ./north_line {
   Logged, expected_speed, launch, line, log_of, only, passages, plan_of, replay, speeds, unseen,
 }
@@ -145,5 +145,56 @@ test "a launch is in true time, and so are the steps that are in its reach" {
     // The valve is in reach from 06:15 to 06:30.
     expect passages(replay(ann, with_valve_clock(only("valve", [16, 32]), "120"), fields))
       == "valve 06:30"
+  })
+}
+
+// Replays a launcher whose log has no step, and a sample at each of these times.
+fn replay_times(operator: TestClient, ahead: Str, times: [Str]) -> Reply {
+  plan = plan_of([Logged { station: "launcher", steps: [], clock_ahead_s: ahead }], [])
+  run = "/runs/{operator.post("/runs", plan).text_at("id")}"
+  log = "time,upstream_mbar,downstream_mbar\n" + times.map(at => "{at},0,0\n").join("")
+  expect operator.put("{run}/logs/launcher", log, :text).status() == 204
+  replay_run(operator, run)
+}
+
+test "a run fails, and names the station, if a time would be corrected past the year 9999" {
+  with_server(() => {
+    ann = sign_up("ann")
+    failed = replay_times(ann, "-1", ["9999-12-31T23:59:59Z"])
+    expect failed.text_at("status") == "failed"
+    expect failed.text_at("problem")
+      == "The log of launcher has the time 9999-12-31T23:59:59.000Z, "
+        + "which its clock_ahead_s puts outside the years 0 to 9999."
+
+    expect unseen(replay_times(ann, "1", ["9999-12-31T23:59:59Z"])) == "launcher 0"
+  })
+}
+
+test "every time in a log has to be correctable, to the microsecond, at both ends of the years" {
+  with_server(() => {
+    (ann, today) = (sign_up("ann"), "2027-01-07T06:00:00Z")
+    for (ahead, inside, outside) in [
+      ("86400", ["0000-01-02T00:00:00Z", today], ["0000-01-01T23:59:59.999999Z", today]),
+      ("-86400", [today, "9999-12-30T23:59:59.999999Z"], [today, "9999-12-31T00:00:00Z"]),
+    ] {
+      expect unseen(replay_times(ann, ahead, inside)) == "launcher 0"
+      expect replay_times(ann, ahead, outside)
+        .text_at("problem")
+        .starts_with("The log of launcher has")
+    }
+
+    widest = ["0000-01-01T00:00:00Z", "9999-12-31T23:59:59.999999999Z"]
+    for ahead in ["null", "0"] {
+      expect unseen(replay_times(ann, ahead, widest)) == "launcher 0"
+    }
+
+    expect unseen(replay_times(ann, "86400", [])) == "launcher 0"
+  })
+}
+
+test "a time that's written outside the years isn't saved by its correction" {
+  with_server(() => {
+    run = replay_times(sign_up("ann"), "3600", ["9999-12-31T23:00:00-01:00"])
+    expect run.text_at("problem").starts_with("The log of launcher can't be read")
   })
 }

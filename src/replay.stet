@@ -200,6 +200,13 @@ fn step_times(plan: Plan, station: Station, log: [u8]) -> List<Moment> {
     fail BadLog { problem: "The log of {station.name} can't be read: {problem}." }
   }
 
+  if samples.first_where(sample => not clock.can_correct(station, sample.at)) is some(sample) {
+    fail BadLog {
+      problem: "The log of {station.name} has the time {sample.at}, "
+        + "which its clock_ahead_s puts outside the years 0 to 9999.",
+    }
+  }
+
   detector = Detector {
     window: plan.window_samples,
     hold: plan.hold_samples,
