@@ -4,6 +4,7 @@
 //     2027-01-07T06:00:00Z,42150,42100
 import csv
 import time { Timestamp }
+import ./clock
 import ./detector { Sample }
 
 type Pressure = Int where -10_000_000 <= it <= 10_000_000
@@ -19,6 +20,10 @@ const max_columns = 1000
 pub fn parse(bytes: [u8]) -> List<Sample> {
   claim if succeeds {
     every i in 1..result.size { result[i - 1].at < result[i].at }
+  }
+
+  claim if succeeds {
+    every sample in result { clock.is_in_years(sample.at) }
   }
 
   text = bytes.utf8() else fail BadLog { problem: "it isn't UTF-8 text" }

@@ -4,7 +4,7 @@ import error
 import server/attachments
 import server/blobs
 import ./clock
-import ./detector { Detector }
+import ./detector { Detector, Sample }
 import ./plan { MetresPerSecond, Plan, Station, StationName }
 import ./pressure_log { BadLog }
 import ./reach { is_in_reach }
@@ -25,12 +25,52 @@ spec fn detector_for(plan: Plan, station: Station) -> Detector {
   }
 }
 
-// Whether the station's own log has been read, and these are the times of all the steps in it.
+// The steps are found in the log as it's written, and then their times are corrected.
+spec fn true_steps(plan: Plan, station: Station, samples: [Sample]) -> [Moment] {
+  opaque
+
+  claim if stays_in_years(station, samples) {
+    every time in result {
+      clock.is_in_years(time) and any at in 0..samples.size {
+        clock.shows(station, samples[at].at, time)
+          and detector_for(plan, station).is_step(samples, at)
+      }
+    }
+  }
+
+  detector_for(plan, station).step_times(samples).map(at => clock.corrected(station, at))
+}
+
+spec fn stays_in_years(station: Station, samples: [Sample]) -> Bool {
+  opaque
+
+  every sample in samples { clock.is_in_years(clock.corrected(station, sample.at)) }
+}
+
+// Whether a station's own log has been read, and either can't be parsed or has a time that its
+// correction puts outside the years 0 to 9999.
+spec fn has_bad_log(run: Run) -> Bool {
+  any station in run.plan.stations {
+    any read_file(file) returned log {
+      run.logs.get(station.name) == file and is_bad_log(station, log)
+    }
+  }
+}
+
+spec fn is_bad_log(station: Station, log: [u8]) -> Bool {
+  opaque
+
+  pressure_log.parse(log) fails _
+    or (pressure_log.parse(log) returns samples and not stays_in_years(station, samples))
+}
+
+// Whether the station's own log has been read, and these are the true times of all the steps in it.
 spec fn are_steps_in_log(steps: [Moment], run: Run, station: Station) -> Bool {
   any read_file(file) returned log {
     run.logs.get(station.name) == file
       and pressure_log.parse(log) returns samples
-      and steps == detector_for(run.plan, station).step_times(samples)
+      and stays_in_years(station, samples)
+      and steps == true_steps(run.plan, station, samples)
   }
 }
 
@@ -39,7 +79,8 @@ spec fn are_findings_in_log(found: Findings, run: Run) -> Bool {
   any read_file(file) returned log {
     run.logs.get(found.station.name) == file
       and pressure_log.parse(log) returns samples
-      and found.are_from(detector_for(run.plan, found.station).step_times(samples), run.plan)
+      and stays_in_years(found.station, samples)
+      and found.are_from(true_steps(run.plan, found.station, samples), run.plan)
   }
 }
 
@@ -60,11 +101,7 @@ pub fn replay(run: Run) -> Track {
       any read_file(file) returned log {
         run.logs.get(station.name) == file
           and pressure_log.parse(log) returns samples
-          and result.accounts_for(
-            run.plan.launch,
-            station,
-            detector_for(run.plan, station).step_times(samples),
-          )
+          and result.accounts_for(run.plan.launch, station, true_steps(run.plan, station, samples))
       }
     }
   }
@@ -84,7 +121,8 @@ pub fn replay(run: Run) -> Track {
     }
   }
 
-  // The harm: a passage is never reported unless that station's log has a step at that very time.
+  // The harm: a passage is never reported unless that station's log has a step at that very time,
+  // by its logger's clock.
   claim if succeeds {
     every passage in result.passages {
       any station in run.plan.stations {
@@ -92,7 +130,8 @@ pub fn replay(run: Run) -> Track {
           run.logs.get(station.name) == file
             and pressure_log.parse(log) returns samples
             and any at in 0..samples.size {
-              samples[at].at == passage.at and detector_for(run.plan, station).is_step(samples, at)
+              clock.shows(station, samples[at].at, passage.at)
+                and detector_for(run.plan, station).is_step(samples, at)
             }
         }
       }
@@ -102,15 +141,40 @@ pub fn replay(run: Run) -> Track {
   // The harm: no passage is out of reach of the operator's launch.
   claim if succeeds { result.is_in_reach_of(run.plan.launch) }
 
-  // The operator is never blamed for a log that can be read.
-  claim if fails BadLog(_) {
-    any read_file(_) returned log { pressure_log.parse(log) fails _ }
+  // The harm: a passage never has a time that a report can't write.
+  claim if succeeds {
+    every passage in result.passages { clock.is_in_years(passage.at) }
   }
 
-  speed = run.plan.expected_speed_m_per_s
-    else return track.follow(run.plan, station => read_steps(run, station))
+  // There's no report if any time in any log would be outside the years once it's corrected.
+  claim if succeeds {
+    every station in run.plan.stations {
+      any read_file(file) returned log {
+        run.logs.get(station.name) == file
+          and pressure_log.parse(log) returns samples
+          and stays_in_years(station, samples)
+      }
+    }
+  }
 
-  choose(gather(run), run.plan, speed)
+  // The operator is never blamed for a log that can be read and corrected.
+  claim if fails BadLog(_) { has_bad_log(run) }
+
+  speed = run.plan.expected_speed_m_per_s else {
+    followed = track.follow(run.plan, station => read_steps(run, station))
+    prove not any track.ask(_, _) returned steps { not steps.all(time => clock.is_in_years(time)) }
+    prove every passage in followed.passages { clock.is_in_years(passage.at) }
+    return followed
+  }
+
+  chosen = choose(gather(run), run.plan, speed)
+  prove every passage in chosen.passages {
+    is_in_reach(run.plan.launch, run.plan.speed_m_per_s, passage.distance_m, passage.at)
+  }
+
+  prove chosen.bounds == run.plan.speed_m_per_s
+  prove chosen.is_in_reach_of(run.plan.launch)
+  chosen
 }
 
 // The search can take a while, so it goes to a helper thread, as the reading of a log does.
@@ -140,12 +204,13 @@ fn gather(run: Run) -> List<Findings> {
     every found in result {
       every time in found.in_reach {
         run.plan.stations.has(found.station)
+          and clock.is_in_years(time)
           and is_in_reach(run.plan.launch, run.plan.speed_m_per_s, found.station.distance_m, time)
           and any read_file(file) returned log {
             run.logs.get(found.station.name) == file
               and pressure_log.parse(log) returns samples
               and any at in 0..samples.size {
-                samples[at].at == time
+                clock.shows(found.station, samples[at].at, time)
                   and detector_for(run.plan, found.station).is_step(samples, at)
               }
           }
@@ -153,17 +218,21 @@ fn gather(run: Run) -> List<Findings> {
     }
   }
 
-  claim if fails BadLog(_) {
-    any read_file(_) returned log { pressure_log.parse(log) fails _ }
-  }
+  claim if fails BadLog(_) { has_bad_log(run) }
 
   survey.gather(run.plan, station => read_steps(run, station))
 }
 
 fn read_steps(run: Run, station: Station) -> List<Moment> {
   claim if succeeds { are_steps_in_log(result, run, station) }
+  claim if succeeds {
+    every time in result { clock.is_in_years(time) }
+  }
+
   claim if fails BadLog(_) {
-    any read_file(_) returned log { pressure_log.parse(log) fails _ }
+    any read_file(file) returned log {
+      run.logs.get(station.name) == file and is_bad_log(station, log)
+    }
   }
 
   file = run.logs.get(station.name) else panic("a run starts with all of its logs")
@@ -184,7 +253,8 @@ fn read_file(file: attachments.File) -> List<u8> {
 fn step_times(plan: Plan, station: Station, log: [u8]) -> List<Moment> {
   claim if succeeds {
     pressure_log.parse(log) returns samples
-      and result == detector_for(plan, station).step_times(samples)
+      and stays_in_years(station, samples)
+      and result == true_steps(plan, station, samples)
   }
 
   // They're in order, so the first that fits is also the earliest.
@@ -194,7 +264,16 @@ fn step_times(plan: Plan, station: Station, log: [u8]) -> List<Moment> {
     }
   }
 
-  claim fails == pressure_log.parse(log) fails _
+  claim fails == is_bad_log(station, log)
+
+  // A log whose clock is right fails only if it can't be read, and its steps keep their times.
+  claim if (station.clock_ahead_s else 0) == 0 {
+    fails == pressure_log.parse(log) fails _
+      and if succeeds {
+        pressure_log.parse(log) returns samples
+          and result == detector_for(plan, station).step_times(samples)
+      }
+  }
 
   samples = pressure_log.parse(log) catch BadLog { problem } {
     fail BadLog { problem: "The log of {station.name} can't be read: {problem}." }
