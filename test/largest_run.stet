@@ -16,6 +16,11 @@ const other_logs = 5_200_000
 // The pig takes 500 s over each kilometre, and sets out after the quiet part of every log.
 fn passage_second(station: Int) -> Int { 2_000_000 + 500 * station }
 
+// Every other logger's clock is off, from nearly a day behind to nearly a day ahead.
+fn clock_ahead_s(station: Int) -> Int? {
+  if station % 2 == 1 { 864 * (station - 100) } else { none }
+}
+
 fn add_sample(edit log: Text, second: Int, upstream: Int) {
   log.add("{time.format(Moment.from_seconds(second))},{upstream},42000\n")
 }
@@ -32,8 +37,9 @@ fn quiet_log(size: Int) -> Text {
 
 // Adds a step, and then blank lines up to exactly that size.
 fn with_step(take log: Text, station: Int, size: Int) -> Text {
+  logged_second = passage_second(station) + (clock_ahead_s(station) else 0)
   for i in -1000..1000 {
-    add_sample(edit log, passage_second(station) + i, if i < 0 { 42_050 } else { 42_350 })
+    add_sample(edit log, logged_second + i, if i < 0 { 42_050 } else { 42_350 })
   }
 
   log + "\n".repeat(size - log.size)
@@ -45,6 +51,7 @@ fn plan() -> Text {
       .put("name", "s{i}")
       .put("distance_m", 1000 * i)
       .put("threshold_mbar", 100)
+      .put("clock_ahead_s", clock_ahead_s(i))
       .finish()
   })
 
