@@ -279,12 +279,9 @@ fn step_times(plan: Plan, station: Station, log: [u8]) -> List<Moment> {
     fail BadLog { problem: "The log of {station.name} can't be read: {problem}." }
   }
 
-  if samples.first_where(sample => not clock.can_correct(station, sample.at)) is some(sample) {
-    fail BadLog {
-      problem: "The log of {station.name} has the time {sample.at}, "
-        + "which its clock_ahead_s puts outside the years 0 to 9999.",
-    }
-  }
+  // A log's times rise, so the rest lie between these two.
+  if samples.first() is some(first) { check_correctable(station, first.at) }
+  if samples.last() is some(last) { check_correctable(station, last.at) }
 
   detector = Detector {
     window: plan.window_samples,
@@ -297,4 +294,13 @@ fn step_times(plan: Plan, station: Station, log: [u8]) -> List<Moment> {
   }
 
   detector.find_steps(samples).map(position => clock.true_time(station, samples[position].at))
+}
+
+fn check_correctable(station: Station, logged: Moment) {
+  if not clock.can_correct(station, logged) {
+    fail BadLog {
+      problem: "The log of {station.name} has the time {logged}, "
+        + "which its clock_ahead_s puts outside the years 0 to 9999.",
+    }
+  }
 }
