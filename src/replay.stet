@@ -162,18 +162,24 @@ pub fn replay(run: Run) -> Track {
 
   speed = run.plan.expected_speed_m_per_s else {
     followed = track.follow(run.plan, station => read_steps(run, station))
+
+    // Each passage is one of the steps that were asked for, and all of those are in the years.
     prove not any track.ask(_, _) returned steps { not steps.all(time => clock.is_in_years(time)) }
+
+    // Without this step, the claim about the years needs the longer search.
     prove every passage in followed.passages { clock.is_in_years(passage.at) }
     return followed
   }
 
   chosen = choose(gather(run), run.plan, speed)
+
+  // Only steps in reach were gathered, by the plan's bounds.
   prove every passage in chosen.passages {
     is_in_reach(run.plan.launch, run.plan.speed_m_per_s, passage.distance_m, passage.at)
   }
 
-  prove chosen.bounds == run.plan.speed_m_per_s
-  prove chosen.is_in_reach_of(run.plan.launch)
+  // The track has those same bounds. Saying so saves a long search.
+  prove chosen.bounds == run.plan.speed_m_per_s and chosen.is_in_reach_of(run.plan.launch)
   chosen
 }
 
