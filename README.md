@@ -111,14 +111,40 @@ missed the pig, a pump that starts at a plausible time is reported with `"doubtf
 With an expected speed, a run may have 10,000 steps in reach, over all its stations. With more it
 fails, and its `problem` names the station that has the most. Without that speed, there's no limit.
 
+## A logger whose clock is off
+
+A station may have `clock_ahead_s`, which is how many seconds its logger's clock is ahead of the true
+time. It's a whole number from -86400 to 86400, and anything else gets 400. If it's left out or null,
+the clock is right, and the run's `plan` doesn't show the field.
+
+    {"name": "valve", "distance_m": 1200, "threshold_mbar": 100, "clock_ahead_s": 120}
+
+| At a true 06:20, the logger writes | Its clock is | `clock_ahead_s` |
+|-|-|-|
+| 06:22 | two minutes fast | 120 |
+| 06:18 | two minutes slow | -120 |
+| 07:20 | an hour fast, as if left on summer time | 3600 |
+
+In each case the report says 06:20. A passage's `at` and its `other_times` are the log's times less
+`clock_ahead_s`. Passages are chosen, and speeds worked out, by those true times, so **give a `launch`
+in true time too.** The log itself isn't changed, and is downloaded as it was uploaded.
+
+If any time in a log would be outside the years 0 to 9999 once it's corrected, the run fails, and its
+`problem` names the station.
+
 ## What's proved
 The proofs are about calls that return, and trust Stet's libraries, such as the store.
 
 **A report**
 - Passages increase strictly in distance and in time. The speed between consecutive ones is within
   the run's bounds, both exactly and as it's rounded for the report.
-- A passage's time is that of a step, as defined above, in that station's own log, under its own
-  threshold and the run's window and hold.
+- A passage's time, plus its station's `clock_ahead_s`, is that of a step, as defined above, in that
+  station's own log, under its own threshold and the run's window and hold. The other rules here go
+  by the corrected times.
+- There's no report if a time in any log would be corrected outside the years 0 to 9999. A log that
+  can be read is refused for nothing else, apart from the limit on steps in reach.
+- At a station with no `clock_ahead_s`, or with 0, the steps keep their logged times, and the
+  correction never fails the run.
 - No step comes within `window_samples` samples after a raised sample. A log that's steady apart from
   one jump has at most one step, if its noise spans less than the threshold.
 - No passage is out of reach of the launch. Past 0 m, a step is in reach just when a pig that left
@@ -168,7 +194,9 @@ These trust sign-in, and each route to pass its real caller to its lookup.
   sample if it clears the threshold by more than its noise, and has a whole window before it.
 - With an expected speed, the passages, `doubtful` and `other_times` agree with a model that lists
   every track, on short lines with many ties.
-- A bad `launch` or expected speed is refused by name.
+- A bad `launch`, expected speed or `clock_ahead_s` is refused by name.
+- A plan shows `clock_ahead_s` only where it was given a number. `other_times` are corrected by it,
+  a downloaded log isn't, and a run that fails over a corrected time names the station.
 - A run with too many steps in reach names the right station, unless one of its logs can't be read.
   Choosing among 10,000 takes under ten seconds, and was measured at about half a second.
 - A started run finishes despite crashes, power losses, a full disk or a passing fault. If one of
