@@ -141,8 +141,8 @@ The proofs are about calls that return, and trust Stet's libraries, such as the 
 - A passage's time, plus its station's `clock_ahead_s`, is that of a step, as defined above, in that
   station's own log, under its own threshold and the run's window and hold. The other rules here go
   by the corrected times.
-- There's no report if a time in any log would be corrected outside the years 0 to 9999. A log that
-  can be read is refused for nothing else, apart from the limit on steps in reach.
+- There's no report if a time in any log would be corrected outside the years 0 to 9999. A log's
+  contents are only called bad for that, or because they can't be parsed.
 - At a station with no `clock_ahead_s`, or with 0, the steps keep their logged times, and the
   correction never fails the run.
 - No step comes within `window_samples` samples after a raised sample. A log that's steady apart from
