@@ -141,16 +141,16 @@ The proofs are about calls that return, and trust Stet's libraries, such as the 
 - A passage's time, plus its station's `clock_ahead_s`, is that of a step, as defined above, in that
   station's own log, under its own threshold and the run's window and hold. The other rules here go
   by the corrected times.
-- There's no report if a time in any log would be corrected outside the years 0 to 9999. A log's
-  contents are only called bad for that, or because they can't be parsed.
+- There's no report if a time in any log would be corrected outside the years 0 to 9999. The only
+  other reason for calling a log bad is that it was refused as it was read.
 - At a station with no `clock_ahead_s`, or with 0, the steps keep their logged times, and the
   correction never fails the run.
 - No step comes within `window_samples` samples after a raised sample. A log that's steady apart from
   one jump has at most one step, if its noise spans less than the threshold.
 - No passage is out of reach of the launch. Past 0 m, a step is in reach just when a pig that left
   during the launch could have made it.
-- Without an expected speed, a passage is its station's earliest step in reach that fits the nearest
-  passage before it on the line. A station is unseen only if none does.
+- Without an expected speed, a passage is its station's earliest step in reach that follows the
+  previous passage at a speed within the bounds. A station is unseen only if it has no such step.
 - With an expected speed, no track has more passages than the report, and none with as many has a
   smaller miss. A passage marked `"doubtful":false` is in every longest track. How ties are broken,
   that a doubtful passage really is in doubt, and what's in `other_times` are only tested.
@@ -161,35 +161,43 @@ The proofs are about calls that return, and trust Stet's libraries, such as the 
   nearest 0.001 m/s, with halves rounded up.
 - A log that's accepted has strictly increasing times.
 
-These begin at the samples that are read from a log, and end at the record that's sent as JSON. They
-say that a report is right if there is one, and not that a run gets one. A report that an earlier
-version saved stays as it is, with the steps that that version found.
+These rules say that a report is right if there is one, and not that a run gets one. They go by the
+plan as it's stored, and by the samples that were read from each station's stored log. What comes
+before and after is only tested:
+- reading the plan, and keeping each upload under the right station
+- reading a log from the disk, deciding whether it's valid, and getting its samples from it
+- saving the report unchanged, fetching the run that was asked for, and writing it as JSON
+
+A report that an earlier version saved stays as it is, with the steps that that version found.
 
 **A run,** for every route and job
 - Nothing changes one operator's run on behalf of another.
-- A run begins as a draft, and its plan never changes. It's queued only with a log for each station,
-  so the job never looks for one that's missing.
+- A run begins as a draft, and its plan never changes. It's queued only once each station has a log.
 - A queued run keeps its logs, and can only finish, fail or be deleted. A finished run never
   changes, though it can be deleted.
-- `Run.with_status`, which is how a run gets a report, is only given the one that replaying that run
-  returned. That its plan and logs are still the same is checked each time that a job saves one.
+- A job gives a run no report but the one from replaying that run. That the run still has the same
+  plan and logs is checked each time that a report is saved.
 
-**Who can see a run**
-- The code that shows runs can read one only for its operator or the control room.
-- Showing, starting or deleting a run, or uploading or downloading a log, has the same outcome as if
-  another operator's run didn't exist. That's proved of the lookup that each of those routes makes
-  (src/privacy.stet), and says nothing of timing.
-- The lookup for a start accepts an operator's own draft or failed run whenever it has all its logs.
+**Who can see or start a run**
+- Only a run's operator and the control room can read it.
+- When an operator shows, starts or deletes a run, or uploads or downloads a log, the answer is the
+  same as if another operator's run didn't exist. The time that it takes may differ.
+- An operator is allowed to start their own draft or failed run, once it has all its logs.
 
-These trust sign-in, and each route to pass its real caller to its lookup.
+These are proved of the check that each route makes before it acts, and they trust sign-in. That each
+route makes its check, and for its real caller, is only tested. So is what /runs, /results and /events
+give away through a count or a position.
+
+Every account that `CONTROL_ROOM_NAME` has created counts as the control room, so starting the server
+with a new name doesn't shut out the old one.
 
 **Joining**
-- A request is only signed up after it has passed the check of the join code. Given a code, that
-  check passes if and only if the request's `Join-Code` header is exactly that code. Reading
-  `JOIN_CODE`, and handing it to the check, are only tested.
+- Nobody joins without passing the check of the join code. If there's a code, a request passes just
+  when its `Join-Code` header is exactly that code. That the check uses the code in `JOIN_CODE` is only
+  tested.
 
 ## What's only tested
-- Reading a log's bytes from the disk, reading its values from CSV, and writing a report as JSON.
+Besides the parts that are named above:
 - A clean rise is reported at its own sample or not at all. A noisy one is reported at its own
   sample if it clears the threshold by more than its noise, and has a whole window before it.
 - With an expected speed, the passages, `doubtful` and `other_times` agree with a model that lists
@@ -205,8 +213,7 @@ These trust sign-in, and each route to pass its real caller to its lookup.
   for one of those, but not for a backlog. The largest takes about 10 s, or 30 s for the worst logs.
 - /runs and /results list the right runs in the right order, and the live feed gives each ended run
   once.
-- No reply or event tells another operator of a run, its uploads, its job or its result. For /runs,
-  /results and /events, that's all there is to rule out a leak through a count or a position.
+- No reply or event tells another operator of a run, its uploads, its job or its result.
 - A join without the code gets the same 403 whatever its name. The code is never sent back, printed
   or saved, and one that's too short stops the server before it opens its data.
 - A run shows its own operator's name, and none once they've left, even if the name is taken again.
