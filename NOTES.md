@@ -20,6 +20,7 @@ None.
 12. A passage marked `"doubtful":false` is in every longest track.
 13. No passage is out of reach of my launch.
 14. A passage's time, plus its station's `clock_ahead_s`, is the time of a step in that station's log.
+15. A run that I started finishes or fails with no restart, even when memory runs short.
 
 ## Other rules
 - Distances are whole metres, and two stations of a run can't share a distance or a name.
@@ -66,8 +67,11 @@ None.
   that has begun.
 - A run shows as `queued` while it's being replayed. If the disk is full, it stays queued until its
   report can be saved.
-- If a log can't be read from the disk, or memory runs out, the replay is tried up to 30 more times,
-  a second or more apart. Then the run fails, and its `problem` names any log to upload again.
+- If a log can't be read from the disk, or there's no memory for the replay or its report, it's tried
+  up to 30 more times, about a second or more apart. Then the run fails, and its `problem` gives the last
+  try's trouble: the log to upload again, or the word "memory".
+- Only an operator's four oldest queued runs are tried, so four that are being retried hold up that
+  operator's later ones, and nobody else's.
 - A run may be deleted in any status.
 - After an operator leaves, their runs go a few at a time, so the control room may see some of them
   for a little longer.

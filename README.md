@@ -18,6 +18,13 @@ memory or its disk. Choose a random code of at least 16 characters. With a short
 the server doesn't start. `POST /join` then needs the header `Join-Code` with exactly that value, and
 otherwise gets 403. Existing accounts never need the code, so it can be changed at any restart.
 
+**Give the server 512 MB of memory, plus twice what its runs take.** Every run is kept in memory, apart
+from its logs. Allow 2 KB for each run and 0.5 KB for each of its stations, so 1 GB suits 20,000 runs
+of 20 stations. The limit is `STET_MEMORY`, as in `STET_MEMORY=1G`, or else the container's or the
+machine's. With too little, a run is retried for about half a minute, and then fails with "memory" in
+its `problem`. At 64 MB, that happens to any run with a 32 MiB log. Once the runs fill three quarters of
+the limit, requests that add data get 507.
+
 In another terminal, replay the run in sample/:
 
     api=127.0.0.1:8080
@@ -209,6 +216,9 @@ Besides the parts that are named above:
   Choosing among 10,000 takes under ten seconds, and was measured at about half a second.
 - A started run finishes despite crashes, power losses, a full disk or a passing fault. If one of
   its logs has been lost or damaged on the disk, it fails, and names the log.
+- A started run finishes or fails with no restart when memory is short. The test with a real limit takes
+  minutes, so run it by hand, after `stet build`:
+  `PROGRAM=$PWD/tmp/main PORT=8099 URL=http://127.0.0.1:8099 DATA=$(mktemp -d) stet run slow/short_memory.stet`
 - Operators take turns at the four workers. A job that has begun runs to its end, so a run may wait
   for one of those, but not for a backlog. The largest takes about 10 s, or 30 s for the worst logs.
 - /runs and /results list the right runs in the right order, and the live feed gives each ended run

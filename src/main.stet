@@ -18,6 +18,7 @@ import ./privacy
 import ./replay
 import ./runs
 import ./state { database }
+import ./tries
 import ./workers
 
 // A stored run can only be read through access.stet, whose claims say for whom, and by the rules.
@@ -67,7 +68,8 @@ fn main() {
   joining = access.joining_from_settings()
   with saved_state.Store = database.open(saved_state.Options { files: log_quota }),
       settings.Given = settings.give(joining),
-      workers.Replays = workers.new_queue() {
+      workers.Replays = workers.new_queue(),
+      tries.Tries = tries.Tally() {
     members.add_admin_from_env(
       "CONTROL_ROOM_NAME",
       "CONTROL_ROOM_PASSWORD",

@@ -16,6 +16,9 @@ pub type Run {
   pub readonly status: Status = :draft,
   // A new id is made each time the status changes. Ids rise, so these put the changes in order.
   pub readonly status_id: Text = "",
+  // Padding that a run has while it's queued. Once memory is full, the store only takes changes
+  // that add no data, and with this to give up, failing the run is one of those.
+  room_to_fail: Text = "",
 } where if status is :finished(track) { track.bounds == plan.speed_m_per_s }
   claim if @status is :finished(track) { track.is_for(@plan) }
   claim if @status is :queued | :finished(_) {
@@ -53,8 +56,8 @@ pub fn Run.missing_logs(self) -> List<StationName> {
 
 pub data RunIndexes {
   operator: store.Index<Text>,
-  queued: store.Index<Text>,         // by status_id
-  ended: store.Index<(Text, Text)>,  // by audience, and then by status_id
+  queued: store.Index<(Text, Text)>,  // by operator, and then by status_id
+  ended: store.Index<(Text, Text)>,   // by audience, and then by status_id
 }
 
 // A run that has ended is in two audiences' feeds. One is its operator's id, and this is the other.
@@ -66,7 +69,7 @@ pub RunIndexes is store.Indexes<Text, Private<Run>> {
     run = stored.read_for_index(@queued)
     match run.status {
       :draft => {}
-      :queued => @queued.add(run.status_id)
+      :queued => @queued.add((stored.owner, run.status_id))
       :finished(_) | :failed(_) => {
         @ended.add((stored.owner, run.status_id))
         @ended.add((control_room_audience, run.status_id))
@@ -99,10 +102,14 @@ fn may_become(was: Run, now: Run) -> Bool {
   }
 }
 
+// Enough for a problem about memory, and for the run's entries in the feeds.
+const bytes_to_fail = 400
+
 // Saves one of the runs of this change's operator, whose status has changed.
 pub fn State.save_status(edit self, edit tx: Tx, id: Str, take run: Run) {
   status_id = tx.new_id()
-  @runs.put(id, Private(tx.user_id, Run { ..run, status_id }))
+  room_to_fail = " ".repeat(if run.status is :queued { bytes_to_fail } else { 0 })
+  @runs.put(id, Private(tx.user_id, Run { ..run, status_id, room_to_fail }))
 }
 
 // Other writers wait for a change, and each of a run's 200 logs adds a few rows to it.
