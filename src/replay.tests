@@ -1,9 +1,9 @@
-// What a report says of a rise that's noisy, or that closely follows another.
+// What a report says of a rise that's noisy or that closely follows another, and of a dip.
 import json
 import time
 import server/scenarios { Reply }
 import ./clients { replay_run, sign_up, with_server }
-import ./plan { Metres, SpeedBounds }
+import ./plan { Metres, SampleCount, SpeedBounds }
 
 with scenarios
 
@@ -19,12 +19,12 @@ fn log_of(stretches: [(Int, Size)]) -> Text {
 }
 
 // Replays these stations' logs with a window of 4, and a pig that goes at 1 to 4 m/s.
-fn replay_logs(logs: [(StationName, Metres, Text)]) -> Reply {
+fn replay_logs(logs: [(StationName, Metres, Text)], hold_samples: SampleCount = 1) -> Reply {
   plan = Plan {
     title: "north line",
     speed_m_per_s: SpeedBounds { min: 1, max: 4 },
     window_samples: 4,
-    hold_samples: 1,
+    hold_samples,
     stations: logs.map(((name, distance_m, _)) => Station {
       name,
       distance_m,
@@ -99,5 +99,40 @@ test "a rise in the first window doesn't hide one that comes well after it" {
   with_server(() => {
     run = replay_logs([("launcher", 0, log_of(early_rise + [(600, 4)]))])
     expect run.text_at("report.passages.0.at") == "2027-01-07T06:02:00.000Z"
+  })
+}
+
+// Returns the time of a lone station's passage with a hold of 3, or none if it has no step at all.
+fn passage_in(stretches: [(Int, Size)]) -> Text? {
+  run = replay_logs([("launcher", 0, log_of(stretches))], hold_samples: 3)
+  if run.int_at("report.passages.size") == 1 { return run.text_at("report.passages.0.at") }
+  expect run.int_at("report.unseen.0.steps_rejected") == 0
+  none
+}
+
+test "the end of a dip of up to half a window isn't the pig" {
+  length: Size = each(1, 2)
+  with_server(() => expect passage_in([(1000, 10), (0, length), (1000, 20)]) is none)
+}
+
+test "the end of a longer dip is taken for a rise" {
+  with_server(
+    () => expect passage_in([(1000, 10), (0, 3), (1000, 20)]) == "2027-01-07T06:02:10.000Z"
+  )
+}
+
+test "a low reading doesn't hide the rise after it, even in the first window" {
+  (before, between, after, at) = each((10, 4, 20, "06:02:30"), (1, 3, 10, "06:00:50"))
+  with_server(() => {
+    expect passage_in([(1000, before), (0, 1), (1000, between), (1300, after)])
+      == "2027-01-07T{at}.000Z"
+  })
+}
+
+test "a rise has to be the threshold above more than half of the window before it" {
+  (high_count, level, is_seen) = each((1, 110, true), (2, 110, false), (2, 120, true))
+  with_server(() => {
+    found = passage_in([(0, 10 - high_count), (20, high_count), (level, 10)])
+    expect if is_seen { found == "2027-01-07T06:01:40.000Z" } else { found is none }
   })
 }
