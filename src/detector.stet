@@ -162,3 +162,25 @@ proof fn raised_soon_after_jump(detector: Detector, samples: [Sample], jump: Int
     sum_bounds(samples[at - detector.window..at], sample => sample.differential, lowest, 20_000_000)
   }
 }
+
+// Whether every sample is less than the threshold below `top`, apart from a dip, which may go
+// lower.
+spec fn Detector.only_dips(self, samples: [Sample], top: Int, from: Int, to: Int) -> Bool {
+  every i in 0..samples.size {
+    samples[i].differential <= top
+      and (from <= i < to or top - samples[i].differential < @threshold)
+  }
+}
+
+// The harm: pressure that only goes back to normal after a short dip is never taken for the pig.
+pub proof fn short_dip_is_no_step(
+  detector: Detector,
+  samples: [Sample],
+  top: Int,
+  from: Int,
+  to: Int,
+  at: Int,
+) {
+  require detector.only_dips(samples, top, from, to), 0 <= 2 * (to - from) <= detector.window
+  claim not detector.is_step(samples, at)
+}
