@@ -21,6 +21,8 @@ None.
 13. No passage is out of reach of my launch.
 14. A passage's time, plus its station's `clock_ahead_s`, is the time of a step in that station's log.
 15. A run that I started finishes or fails with no restart, even when memory runs short.
+16. A log has no step if, apart from one dip of at most half a window, its samples span less than the
+    threshold.
 
 ## Other rules
 - Distances are whole metres, and two stations of a run can't share a distance or a name.

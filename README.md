@@ -74,15 +74,20 @@ Each reply about a run has its `operator`, which is an account's id, and that ac
 A log is CSV with the columns `time` (RFC 3339, strictly increasing), `upstream_mbar` and
 `downstream_mbar` (whole numbers). The differential is upstream less downstream. A sample is raised
 if the mean of the `window_samples` from it on, and each of the `hold_samples` from it on, is at
-least `threshold_mbar` above the mean of the `window_samples` before it. A raised sample is a step
-only if none of the `window_samples` just before it is raised. The first window's samples can't be
-tested and are never steps, but the last of them counts as raised if it's at least the threshold
-above their mean.
+least `threshold_mbar` above the mean of the `window_samples` before it. It also has to be at least the
+threshold above more than half of those earlier samples. A raised sample is a step only if none of the
+`window_samples` just before it is raised. The first window's samples can't be tested and are never
+steps, but the last of them counts as raised if it's at least the threshold above their mean, and above
+more than half of them by as much.
 
 **So a pig that closely follows another rise is missed.** That happens if fewer than
 `window_samples` samples lie between the other rise's last raised sample and the pig's first. A
-sharp rise stays raised for up to a window, so one that came two windows or more before the pig
-doesn't hide it.
+sharp rise stays raised for up to half a window, so one that came a window and a half or more before
+the pig doesn't hide it.
+
+**The end of a long dip can be taken for the pig.** In a steady log, a dip of up to half a window makes
+no step. A longer one, or any dip with a window of 1, can't be told from a real fall and rise. So choose
+a window of at least twice as many samples as a gauge may drop out for.
 
 A run has up to 200 stations and 1 GiB of logs, each of up to 32 MiB. A window or a hold is 1 to
 1,000 samples. An operator may keep 10,000 runs, 100,000 logs and 64 GiB.
@@ -154,6 +159,8 @@ The proofs are about calls that return, and trust Stet's libraries, such as the 
   correction never fails the run.
 - No step comes within `window_samples` samples after a raised sample. A log that's steady apart from
   one jump has at most one step, if its noise spans less than the threshold.
+- A log has no step if, apart from one dip of at most half a window, its samples span less than the
+  threshold.
 - No passage is out of reach of the launch. Past 0 m, a step is in reach just when a pig that left
   during the launch could have made it.
 - Without an expected speed, a passage is its station's earliest step in reach that follows the
@@ -220,7 +227,7 @@ Besides the parts that are named above:
   minutes, so run it by hand, after `stet build`:
   `PROGRAM=$PWD/tmp/main PORT=8099 URL=http://127.0.0.1:8099 DATA=$(mktemp -d) stet run slow/short_memory.stet`
 - Operators take turns at the four workers. A job that has begun runs to its end, so a run may wait
-  for one of those, but not for a backlog. The largest takes about 10 s, or 30 s for the worst logs.
+  for one of those, but not for a backlog. The largest takes about 10 s, or 40 s for the worst logs.
 - /runs and /results list the right runs in the right order, and the live feed gives each ended run
   once.
 - No reply or event tells another operator of a run, its uploads, its job or its result.

@@ -11,22 +11,31 @@ spec fn total(samples: [Sample], from: Int, count: Int) -> Int {
   samples[from..from + count].sum(sample => sample.differential)
 }
 
+// Whether the sample is at least the threshold above more than half of this window. A few low
+// readings can pull a window's mean down, but not that.
+spec fn Detector.is_above_most(self, sample: Sample, window: [Sample]) -> Bool {
+  2 * window.count(other => sample.differential - other.differential >= @threshold) > window.size
+}
+
 // Whether the mean of the window that starts at `at`, and each of the `hold` samples from `at` on,
 // is at least the threshold above the mean of the window before. Both sides are multiplied by the
-// window's size, so that nothing is rounded.
+// window's size, so that nothing is rounded. The sample also has to be above most of that window.
 pub spec fn Detector.is_raised(self, samples: [Sample], at: Int) -> Bool {
   if at < @window or at + max(@window, @hold) > samples.size { return false }
   level = total(samples, at - @window, @window) + @threshold * @window
   total(samples, at, @window) >= level
     and every i in at..at + @hold { samples[i].differential * @window >= level }
+    and @is_above_most(samples[at], samples[at - @window..at])
 }
 
-// Whether the log's first window already ends at least the threshold above its own mean. None of
-// its samples can be tested, so a later one would otherwise be taken for the start of that rise.
+// Whether the log's first window already ends at least the threshold above its own mean, and
+// above most of its samples. None of them can be tested, so a later one would otherwise be taken
+// for the start of that rise.
 spec fn Detector.rose_in_first_window(self, samples: [Sample]) -> Bool {
   @window <= samples.size
     and samples[@window - 1].differential * @window
       >= total(samples, 0, @window) + @threshold * @window
+    and @is_above_most(samples[@window - 1], samples[..@window])
 }
 
 spec fn Detector.counts_as_raised(self, samples: [Sample], at: Int) -> Bool {
@@ -108,6 +117,7 @@ fn Detector.test_sample(self, samples: [Sample], totals: [Int], at: Size) -> Boo
   level = totals[at] - totals[at - @window] + @threshold * @window
   totals[at + @window] - totals[at] >= level
     and samples[at..at + @hold].all(sample => sample.differential * @window >= level)
+    and @test_above_most(samples[at], samples[at - @window..at])
 }
 
 fn Detector.test_first_window(self, samples: [Sample], totals: [Int]) -> Bool {
@@ -115,6 +125,14 @@ fn Detector.test_first_window(self, samples: [Sample], totals: [Int]) -> Bool {
   claim result == @rose_in_first_window(samples)
 
   samples[@window - 1].differential * @window >= totals[@window] + @threshold * @window
+    and @test_above_most(samples[@window - 1], samples[..@window])
+}
+
+fn Detector.test_above_most(self, sample: Sample, window: [Sample]) -> Bool {
+  claim result == @is_above_most(sample, window)
+
+  ceiling = sample.differential - @threshold
+  window.count(other => other.differential <= ceiling) > window.size / 2
 }
 
 // The harm: a difference that's under the threshold is never rounded up into a step. It reaches the
@@ -183,4 +201,16 @@ pub proof fn short_dip_is_no_step(
 ) {
   require detector.only_dips(samples, top, from, to), 0 <= 2 * (to - from) <= detector.window
   claim not detector.is_step(samples, at)
+
+  // Only the dip's samples can be the threshold below this one, and they're too few.
+  if detector.window <= at < samples.size {
+    window = samples[at - detector.window..at]
+    first = (from - (at - detector.window)).clamp(0, window.size)
+    end = (to - (at - detector.window)).clamp(0, window.size)
+    (level, threshold) = (samples[at].differential, detector.threshold)
+    prove window[..first].count(other => level - other.differential >= threshold) == 0
+    prove window[end..].count(other => level - other.differential >= threshold) == 0
+    prove window == window[..first] + window[first..end] + window[end..]
+    prove window.count(other => level - other.differential >= threshold) <= end - first
+  }
 }

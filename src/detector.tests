@@ -85,7 +85,7 @@ test "a noisy rise has at most one step, and a clear one has it at its own sampl
 
 type Gap = Int where 1 <= it <= 30
 
-test "a second rise is missed within one window of the first, and found from two windows on" (
+test "a second rise is missed within one window of the first, and found from one and a half on" (
   window: Length,
   gap: Gap,
   first: Height,
@@ -98,5 +98,5 @@ test "a second rise is missed within one window of the first, and found from two
 
   found = steps(levels, window, hold: 1)
   if gap <= window { expect found == [12] }
-  if gap >= 2 * window { expect found == [12, 12 + gap] }
+  if 2 * gap >= 3 * window { expect found == [12, 12 + gap] }
 }

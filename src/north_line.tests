@@ -15,7 +15,7 @@ pub fn log_of(steps: [Minute]) -> Text {
   first = time.parse("2027-01-07T06:00:00Z") else panic("that's a time")
   var raised = List.filled(6 * max(60, (steps.last() else 0) + 2), false)
   for minute in steps {
-    for i in 0..4 { raised[6 * minute + i] = true }
+    for i in 0..3 { raised[6 * minute + i] = true }
   }
 
   var log = "time,upstream_mbar,downstream_mbar\n"

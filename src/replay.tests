@@ -74,14 +74,14 @@ test "a noisy rise that fits is the passage, at its first sample" {
 }
 
 test "a second rise is no step if less than a window lies between it and a raised sample" {
-  with_server(() => expect_valve_unseen(replay_valve(200, [(0, 8), (300, 6), (600, 10)])))
+  with_server(() => expect_valve_unseen(replay_valve(200, [(0, 8), (300, 5), (600, 11)])))
 }
 
 test "a second rise is a step if a whole window lies between it and the last raised sample" {
   with_server(() => {
-    run = replay_valve(200, [(0, 8), (300, 7), (600, 9)])
-    expect run.text_at("report.passages.1.at") == "2027-01-07T06:02:30.000Z"
-    expect run.json_at("report.segments.0.speed_m_per_s") == "1.818"
+    run = replay_valve(200, [(0, 8), (300, 6), (600, 10)])
+    expect run.text_at("report.passages.1.at") == "2027-01-07T06:02:20.000Z"
+    expect run.json_at("report.segments.0.speed_m_per_s") == "2.000"
   })
 }
 
