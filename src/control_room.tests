@@ -75,3 +75,56 @@ test "a new name shuts out the old account, until it's named again" {
     expect desk.get(run).status() == 401 and send_login("/login", "desk", second).status() == 403
   })
 }
+
+type Name = control | desk | night
+type PasswordNumber = Int where 0 <= it < 2
+type Event = started(Name, PasswordNumber) | started_unset | refused | left
+
+data Token { client: TestClient, is_live: Bool }
+
+test "after any series of starts, only the latest login and its own tokens see anything" (
+  events: [Event; 5],
+) {
+  set_time_limit(5m)
+  passwords = [first, second]
+  with_control_room((ann, run) => {
+    var current: (Name, Int)? = (:control, 0)
+    var tokens: List<Token> = [Token { client: logged_in("control", first), is_live: true }]
+    for event in events {
+      previous = current
+      match event {
+        :started(name, number) => {
+          start_as(name.name, passwords[number])
+          current = (name, number)
+        }
+        :started_unset => start_as("", "")
+        :refused => {
+          expect_no_start("ann", third, blamed: "CONTROL_ROOM_NAME")
+          start_as("", "")
+        }
+        :left => if tokens.last_where(token => token.is_live) is some(token) {
+          expect token.client.delete("/me").status() == 204
+          current = none
+        }
+      }
+
+      for edit token in tokens { token.is_live = token.is_live and current == previous }
+      for name in Name.all {
+        for number, password in passwords {
+          reply = send_login("/login", name.name, password)
+          if current == (name, number) {
+            tokens.push(Token { client: as_user(name.name).with_login(reply), is_live: true })
+          } else {
+            expect reply.status() is 401 | 403
+          }
+        }
+      }
+
+      for token in tokens {
+        expect token.client.get(run).status() == if token.is_live { 200 } else { 401 }
+      }
+
+      for operator in [ann, clients.log_in("ann")] { expect operator.get(run).status() == 200 }
+    }
+  })
+}
