@@ -23,6 +23,7 @@ None.
 15. A run that I started finishes or fails with no restart, even when memory runs short.
 16. A log has no step if, apart from one dip of at most half a window, its samples span less than the
     threshold.
+17. Once the control room's name or password is replaced, the old login and its tokens see nothing.
 
 ## Other rules
 - Distances are whole metres, and two stations of a run can't share a distance or a name.
@@ -84,7 +85,13 @@ None.
   of them.
 - Someone else's run gets 404, as if it didn't exist. So does the control room if it tries to change
   one.
-- If the control room deletes its account, the server has to be started with a new name for it.
+- If the control room deletes its account, the next start with both settings makes a new one, unless an
+  operator has taken the name by then.
+- A former control room's right password gets 403, and nobody can join under its name. A run that it
+  had started still finishes.
+- Names that differ only in case are one account, so such a change to `CONTROL_ROOM_NAME` does nothing.
+- An empty `CONTROL_ROOM_NAME` counts as unset. With a name, an empty `CONTROL_ROOM_PASSWORD` is refused
+  like any other bad password.
 - A join without the right code gets 403 before its name and password are looked at, and doesn't
   count toward its address's limit on sign-ups. Wrong guesses at the code aren't limited. A request
   that's too large still gets 413 or 431, with or without the code.

@@ -11,7 +11,12 @@ The control room watches the reports arrive.
     CONTROL_ROOM_NAME=control CONTROL_ROOM_PASSWORD='a long passphrase' tmp/main
 
 It listens on `HOST` and `PORT` (127.0.0.1:8080), and keeps its data in the folder `DATA` (data).
-The two `CONTROL_ROOM_` settings create the control room's account the first time they're given.
+
+At each start that has both `CONTROL_ROOM_` settings, they decide who the control room is. **To withdraw
+a password, restart with a new one,** which also ends the account's tokens. A new name shuts out every
+earlier control room, and keeps its runs. A later start may name it again. If the name is an operator's,
+or joining would refuse the name or the password, the server says which setting is wrong and doesn't
+start. A start without both settings changes no account.
 
 **On any shared network, set `JOIN_CODE`,** or anyone who can reach the service can join, and fill its
 memory or its disk. Choose a random code of at least 16 characters. With a shorter or an empty one,
@@ -202,9 +207,6 @@ These are proved of the check that each route makes before it acts, and they tru
 route makes its check, and for its real caller, is only tested. So is what /runs, /results and /events
 give away through a count or a position.
 
-Every account that `CONTROL_ROOM_NAME` has created counts as the control room, so starting the server
-with a new name doesn't shut out the old one.
-
 **Joining**
 - Nobody joins without passing the check of the join code. If there's a code, a request passes just
   when its `Join-Code` header is exactly that code. That the check uses the code in `JOIN_CODE` is only
@@ -233,6 +235,8 @@ Besides the parts that are named above:
 - No reply or event tells another operator of a run, its uploads, its job or its result.
 - A join without the code gets the same 403 whatever its name. The code is never sent back, printed
   or saved, and one that's too short stops the server before it opens its data.
+- Once the control room's name or password is replaced, the old login and its tokens see nothing, and
+  operators' still work. A start that's refused changes no account.
 - A run shows its own operator's name, and none once they've left, even if the name is taken again.
 - An operator who leaves takes their runs and logs with them.
 

@@ -6,6 +6,8 @@ limits src/main.stet
   may read $BACKUP_SENT
   // `including` lets an operator link a subfolder to another disk, which they name in MORE_DATA.
   may edit ($DATA or data) including $MORE_DATA
-  only src/access may use settings.Secret.expose
+  only src/access, src/control_room may use settings.Secret.expose
   // These would make an account without the join code's check.
-  nobody may use members.add_account, members.sign_up, members.sign_up_and_log_in
+  nobody may use members.sign_up, members.sign_up_and_log_in
+  only src/control_room may use members.add_account, members.allowed_by_app
+  only src/main may use src/control_room.stet

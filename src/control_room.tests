@@ -1,6 +1,9 @@
 import json
-import server/scenarios { Reply, TestClient, anonymous, as_user, run_command, send_sigterm, start }
-import ./clients { create_run, sign_up }
+import server/scenarios {
+  Reply, TestClient, anonymous, as_user, checkpoint, count_files_containing, main_host, run_command,
+  send_sigterm, start,
+}
+import ./clients { create_run, prepare_run, replayed, sign_up }
 import ./main
 
 with scenarios
@@ -31,7 +34,7 @@ fn logged_in(name: Str, password: Str) -> TestClient {
 }
 
 fn expect_no_start(name: Str, password: Str, blamed: Str) {
-  send_sigterm()
+  if scenarios.program_is_running() { send_sigterm() }
   ended = run_command("CONTROL_ROOM_NAME='{name}' CONTROL_ROOM_PASSWORD='{password}' DATA=data")
   expect ended.exit_code == 2 and ended.stderr.contains("{blamed}: ")
   expect password.size < 2 or not (ended.stdout + ended.stderr).contains(password)
@@ -73,6 +76,89 @@ test "a new name shuts out the old account, until it's named again" {
     back = logged_in("control", third)
     expect back.get(run).status() == 200 and back.delete(own_run).status() == 204
     expect desk.get(run).status() == 401 and send_login("/login", "desk", second).status() == 403
+  })
+}
+
+test "a login that joining would refuse stops the server, and changes no account" {
+  (name, password, blamed) = each(
+    ("ANN", second, "CONTROL_ROOM_NAME"),
+    (" desk", second, "CONTROL_ROOM_NAME"),
+    ("desk", "", "CONTROL_ROOM_PASSWORD"),
+    ("control", "7 chars", "CONTROL_ROOM_PASSWORD"),
+    ("control", "iloveyou", "CONTROL_ROOM_PASSWORD"),
+    ("night desk", "Night Desk", "CONTROL_ROOM_PASSWORD"),
+  )
+
+  with_control_room((ann, run) => {
+    control = logged_in("control", first)
+    expect send_login("/join", name, password).status() is 400 | 409
+    expect_no_start(name, password, blamed)
+
+    start_as("", "")
+    expect send_login("/login", name, password).status() != 200
+    for client in [control, logged_in("control", first), ann, clients.log_in("ann")] {
+      expect client.get(run).status() == 200
+    }
+  })
+}
+
+test "a password is taken as it's written, and is never printed or saved" {
+  password = " tabs\tand spaces "
+  with_control_room((_, run) => {
+    since = checkpoint()
+    start_as("control", password)
+    control = logged_in("control", password)
+    start_as("Control", password)
+    expect control.get(run).status() == 200
+    expect not since.output().contains("and spaces") and since.places_reached("and spaces") == []
+    expect count_files_containing(password) == 0
+  })
+}
+
+test "a run that the control room started still finishes once it's shut out" {
+  with_control_room((_, _) => {
+    control = logged_in("control", first)
+    run = prepare_run(control)
+    main_host().edit_disk(
+      disk => disk.denied = disk.files.keys().filter(path => disk.files[path].starts_with("time,"))
+    )
+    expect control.post("{run}/start", "").status() == 202
+
+    start_as("desk", second)
+    main_host().edit_disk(disk => disk.denied.clear())
+    expect replayed(logged_in("desk", second), run).text_at("status") == "finished"
+  })
+}
+
+// Does what an earlier version did as it started, which was to add an account for each new name.
+fn earlier_version() -> u8 {
+  {
+    with saved_state.Store = database.open() {
+      members.add_admin_from_env("CONTROL_ROOM_NAME", "CONTROL_ROOM_PASSWORD", database)
+      database.close()
+    }
+  } catch _ {
+    return 1
+  }
+
+  0
+}
+
+test "the first start after an upgrade leaves one of the control rooms that were there" {
+  scenarios.run(main.main, autostart: false, other_programs: _ => earlier_version(), () => {
+    for name in ["control", "desk", "night"] {
+      given = "CONTROL_ROOM_NAME={name} CONTROL_ROOM_PASSWORD='{first}' DATA=data"
+      expect run_command(given, program: "earlier").exit_code == 0
+    }
+
+    start([])
+    earlier = ["control", "desk", "night"].map(name => logged_in(name, first))
+    start_as("desk", second)
+    expect logged_in("desk", second).get(create_run(sign_up("ann"))).status() == 200
+    for client in earlier {
+      expect client.get("/runs").status() == 401
+      expect send_login("/login", client.name, first).status() is 401 | 403
+    }
   })
 }
 

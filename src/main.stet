@@ -12,6 +12,7 @@ import server/private_rows
 import server/saved_state
 import ./access
 import ./accounts
+import ./control_room
 import ./events
 import ./logs
 import ./privacy
@@ -66,17 +67,12 @@ fn main() {
   // Check the settings first, since opening the data may upgrade it, and that can't be undone.
   http_config.validate(host)
   joining = access.joining_from_settings()
+  control_room_login = control_room.login_from_settings()
   with saved_state.Store = database.open(saved_state.Options { files: log_quota }),
       settings.Given = settings.give(joining),
       workers.Replays = workers.new_queue(),
       tries.Tries = tries.Tally() {
-    members.add_admin_from_env(
-      "CONTROL_ROOM_NAME",
-      "CONTROL_ROOM_PASSWORD",
-      database,
-      role: access.control_room_role,
-    )
-
+    control_room.set_up(control_room_login)
     cores.each(config.core_count(port), _ => {
       http.serve(
         host,

@@ -78,9 +78,14 @@ pub RunIndexes is store.Indexes<Text, Private<Run>> {
   }
 }
 
+// Whom the settings last made the control room. server/members keeps its own hash private, so this
+// one shows whether the password has changed.
+pub data Appointment { member_id: Text, password_hash: Text }
+
 // A run's owner is the operator who made it.
 pub type State {
   pub runs: store.Table<Text, Private<Run>, store.InMemory, RunIndexes> = store.Table(),
+  pub control_room: Appointment? = none,
 }
 
 pub State is store.Tables
@@ -118,7 +123,7 @@ const runs_removed_at_once = 5
 // Deletes a few of the runs of an operator who has left, and returns whether any remain. The
 // library calls it as that operator, until none do.
 pub fn State.remove_some_runs(edit self, edit tx: Tx, _member_id: Str) -> Bool {
-  State { runs: _ } = self  // A new table won't compile until it's listed here.
+  State { runs: _, control_room: _ } = self  // A new table won't compile until it's listed here.
   batch = @runs.all_with_key(it => it.operator, tx.user_id).limit(runs_removed_at_once).keys()
   for id in batch { @runs.remove(id) }
   @runs.count_by(it => it.operator, tx.user_id) > 0
@@ -129,7 +134,13 @@ pub State is saved_state.Stored {
   keeps_files = true
 
   fn rules(before: State, after: State, edit tx: Tx) {
-    State { runs } = after  // A new table won't compile until it's listed here.
+    State { runs, control_room } = after  // A new table won't compile until it's listed here.
+
+    kept_control_room = tx.keeps_rule(
+      "no account can appoint the control room",
+      control_room == before.control_room or tx.user_id == "",
+    )
+    proved require kept_control_room
 
     only_own_runs = runs.all_old_rows(before.runs, run => run.owner == tx.user_id)
       and runs.all_new_values(before.runs, run => run.owner, owner => owner == tx.user_id)

@@ -25,6 +25,12 @@ test "an operator can change only their own runs" {
   expect not is_allowed("bo", state => add_run(edit state, "ann", 1))
 }
 
+test "no account can appoint the control room" {
+  appointment = Appointment { member_id: "ann", password_hash: "a hash" }
+  expect is_allowed("", state => state.control_room = appointment)
+  expect not is_allowed("ann", state => state.control_room = appointment)
+}
+
 // Returns whether the rules let Ann turn one run into the other.
 fn may_change(was: Run, now: Run) -> Bool {
   var before = State {}, after = State {}, tx = saved_state.fake_tx("ann", Moment.epoch())
