@@ -71,3 +71,21 @@ test "a client that reads at each event gets each run once, when several end at 
     expect seen.sorted() == runs.map(run => control.get(run).body)
   })
 }
+
+test "a position that a script made up is refused, and a deleted run's still works" {
+  with_server(() => {
+    ann = sign_up("ann")
+    run = prepare_run(ann)
+    first = replay_run(ann, run).body
+    for wrong in ["null", "undefined", "0"] {
+      refusal = ann.get("/results?after={wrong}")
+      expect refusal.status() == 400 and refusal.text_at("message").starts_with("after: ")
+    }
+
+    var position = ""
+    expect catch_up(ann, edit position) == [first]
+    expect ann.delete(run).status() == 204
+    second = replay_run(ann, prepare_run(ann)).body
+    expect catch_up(ann, edit position) == [second]
+  })
+}
