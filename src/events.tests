@@ -89,3 +89,33 @@ test "a position that a script made up is refused, and a deleted run's still wor
     expect catch_up(ann, edit position) == [second]
   })
 }
+
+// What a client might do to a position before it sends it back.
+type Slip = cut_short(Place) | lengthened(Char) | mistyped(Place, Char) | quoted | upper_cased
+type Place = Int where 0 <= it < 32
+
+fn Slip.applied_to(self, position: Str) -> Text {
+  match self {
+    :cut_short(place) => position[..place]
+    :lengthened(char) => "{position}{char}"
+    :mistyped(place, char) => "{position[..place]}{char}{position[place + 1..]}"
+    :quoted => "\"{position}\""
+    :upper_cased => position.upper_ascii()
+  }
+}
+
+test "a position that has lost its form is refused by name" (slips: List<Slip>) {
+  with_server(() => {
+    ann = sign_up("ann")
+    _ = replay_run(ann, prepare_run(ann))
+    position = ann.get("/results").text_at("position")
+    for slip in slips {
+      reply = ann.get("/results?after={slip.applied_to(position).percent_encode()}")
+      if slip is :cut_short(0) | :mistyped(_, '0'..='9' | 'a'..='f') {
+        expect reply.status() == 200
+      } else {
+        expect reply.status() == 400 and reply.text_at("field") == "after"
+      }
+    }
+  })
+}
