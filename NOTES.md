@@ -80,6 +80,8 @@ None.
   for a little longer.
 - /results has the runs that have ended as they are now, so it leaves out one that has since been
   deleted or queued again. A `changed` event may then bring nothing new.
+- A position is 32 lower-case hex digits. Any `after` of that form is taken, even one that the service
+  never gave.
 - An open /events stream outlasts a logout by up to 30 s. Its events carry nothing about a run.
 - There is one control room for the whole service. It sees every operator's runs, and changes none
   of them.

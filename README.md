@@ -70,7 +70,7 @@ The control room listens to /events, and reads the new results at each event:
 | `GET /runs?limit=&from=` | Lists runs, newest first. Pass the reply's `next` as `from` |
 | `DELETE /runs/:id` | Deletes the run and its logs |
 | `GET /events` | Sends the server-sent event `changed` at once, and again when a run finishes or fails |
-| `GET /results?after=` | Up to 20 such runs, whole, in the order that they ended. Pass the reply's `position` as `after`, until there are no more |
+| `GET /results?after=` | Up to 20 such runs, whole, in the order that they ended. Pass the reply's `position` as `after`, until there are no more. An `after` that's neither empty nor in a position's form gets 400 |
 | `GET /healthz` | Says that the server is up |
 
 Each reply about a run has its `operator`, which is an account's id, and that account's

@@ -24,8 +24,13 @@ fn watch(caller: SignedIn<Text>, edit out: http.Stream, request: Request) {
 
 const page_size = 20
 
-// A position is the `status_id` of the last run that the client was given.
-type Position = Text where it.size <= 64
+// A position is the `status_id` of the last run that the client was given, or is empty at first.
+type Position = Text where is_position(it), "must be empty, or a position from /results"
+
+fn is_position(text: Str) -> Bool {
+  text.size is 0 | 32 and text.bytes.all(c => c is '0'..='9' | 'a'..='f')
+}
+
 data Wanted is http.Query { after: Position = "" }
 data Results is Json { runs: List<RunView>, position: Text }
 
