@@ -1,4 +1,5 @@
-// What a report says of a rise that's noisy or that closely follows another, and of a dip.
+// What a report says of a rise that's noisy or that closely follows another, of a dip and of a leap
+// second.
 import json
 import time
 import server/scenarios { Reply }
@@ -18,12 +19,16 @@ fn log_of(stretches: [(Int, Size)]) -> Text {
   log
 }
 
-// Replays these stations' logs with a window of 4, and a pig that goes at 1 to 4 m/s.
-fn replay_logs(logs: [(StationName, Metres, Text)], hold_samples: SampleCount = 1) -> Reply {
+// Replays these stations' logs for a pig that goes at 1 to 4 m/s.
+fn replay_logs(
+  logs: [(StationName, Metres, Text)],
+  window_samples: SampleCount = 4,
+  hold_samples: SampleCount = 1,
+) -> Reply {
   plan = Plan {
     title: "north line",
     speed_m_per_s: SpeedBounds { min: 1, max: 4 },
-    window_samples: 4,
+    window_samples,
     hold_samples,
     stations: logs.map(((name, distance_m, _)) => Station {
       name,
@@ -135,4 +140,29 @@ test "a rise has to be the threshold above more than half of the window before i
     found = passage_in([(0, 10 - high_count), (20, high_count), (level, 10)])
     expect if is_seen { found == "2027-01-07T06:01:40.000Z" } else { found is none }
   })
+}
+
+fn replay_leap(levels: Str, leap: Str = "2016-12-31T23:59:60Z") -> Reply {
+  times = ["2016-12-31T23:59:58Z", "2016-12-31T23:59:59Z", leap, "2017-01-01T00:00:00Z"]
+  var log = "time,upstream_mbar,downstream_mbar\n"
+  for i, level in levels.words().list() { log.add("{times[i]},{level},0\n") }
+  replay_logs([("launcher", 0, log)], window_samples: 1)
+}
+
+test "a rise next to a leap second is reported at an ordinary one" {
+  (levels, at) =
+    each(("0 300 300 300", "2016-12-31T23:59:59.000Z"), ("0 0 300 300", "2017-01-01T00:00:00.000Z"))
+  with_server(() => expect replay_leap(levels).text_at("report.passages.0.at") == at)
+}
+
+test "a rise that's only in a leap second is unseen" {
+  leap = each("2016-12-31T23:59:60Z", "2017-01-01T00:59:60.5+01:00")
+  with_server(() => expect replay_leap("0 0 300 0", leap).int_at("report.unseen.size") == 1)
+}
+
+test "a leap second's row has to be valid, and counts as a line" {
+  (levels, line) = each(("0 0 x 0", 4), ("0 0 0 x", 5))
+  with_server(
+    () => expect replay_leap(levels).text_at("problem").ends_with("whole number, on line {line}.")
+  )
 }
