@@ -34,6 +34,33 @@ test "a log is read as it was written, with no row lost or rounded" (readings: L
   expect parse(log) == written
 }
 
+type Year = Int where 1 <= it <= 9999
+type RowsPerSecond = Int where 1 <= it <= 4
+
+test "a leap second's rows are left out, and no others, in any zone and at any rate" (
+  year: Year,
+  is_in_june: Bool,
+  offset: time.Offset,
+  rate: RowsPerSecond,
+) {
+  midnight = time.Date { year, month: if is_in_june { 7 } else { 1 }, day: 1 }.start_of_day()
+  var log = copy header, kept = List<Sample>()
+  for (second, is_leap) in [(-2, false), (-1, false), (-1, true), (0, false), (1, false)] {
+    for i in 0..rate {
+      at = midnight + 1s * second + 300ms * i
+      written = Timestamp.of(at).format_with_offset(offset)
+      if is_leap {
+        log.add("{written[..17]}60{written[19..]},900,0\n")
+      } else {
+        log.add("{written},60,0\n")
+        kept.push(Sample { at, differential: 60 })
+      }
+    }
+  }
+
+  expect parse(log) == kept
+}
+
 test "a time is kept to the microsecond, so two that differ by less are out of order" {
   first = "{header}1970-01-01T00:00:00.0000011Z,1,1\n"
   expect parse(first)[0].at.micros() == 1
@@ -58,6 +85,8 @@ test "a bad row is refused with its line" {
   row = each(
     "yesterday,1,1",
     "2027-01-07T06:00:00,1,1",
+    "2016-12-31T23:59:60+01:00,1,1",
+    "2027-01-07T23:59:60Z,1,1",
     "2027-01-07T06:00:00Z,1.5,1",
     "2027-01-07T06:00:00Z,,1",
     "2027-01-07T06:00:00Z,1,10000001",
