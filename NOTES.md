@@ -1,7 +1,11 @@
 # Notes
 
 ## Open questions
-None.
+- Should the control room's name stay reserved if it deletes its account? Today an operator can then
+  join under it, and the server won't start again until `CONTROL_ROOM_NAME` is changed. Someone who has
+  the leaked password could do both, unless a join code stops them.
+- Should a row at 23:59:60 UTC be left out on any day? Today that's only on June 30 and December 31,
+  apart from the last day of 9999. On another day it isn't a valid time, and fails the run.
 
 ## Rules that must always hold
 1. A pig never goes backward: accepted passages increase strictly in both distance and time.

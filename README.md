@@ -94,6 +94,9 @@ the pig doesn't hide it.
 no step. A longer one, or any dip with a window of 1, can't be told from a real fall and rise. So choose
 a window of at least twice as many samples as a gauge may drop out for.
 
+A row in a leap second (23:59:60 UTC on June 30 or December 31) is left out, in whatever zone it's
+written. Its cells still have to be valid, and its line still counts in a `problem`.
+
 A run has up to 200 stations and 1 GiB of logs, each of up to 32 MiB. A window or a hold is 1 to
 1,000 samples. An operator may keep 10,000 runs, 100,000 logs and 64 GiB.
 
@@ -158,7 +161,7 @@ The proofs are about calls that return, and trust Stet's libraries, such as the 
 - A passage's time, plus its station's `clock_ahead_s`, is that of a step, as defined above, in that
   station's own log, under its own threshold and the run's window and hold. The other rules here go
   by the corrected times.
-- There's no report if a time in any log would be corrected outside the years 0 to 9999. The only
+- There's no report if any sample's time would be corrected outside the years 0 to 9999. The only
   other reason for calling a log bad is that it was refused as it was read.
 - At a station with no `clock_ahead_s`, or with 0, the steps keep their logged times, and the
   correction never fails the run.
@@ -178,13 +181,14 @@ The proofs are about calls that return, and trust Stet's libraries, such as the 
 - A report names each of its plan's stations exactly once, at its distance, and names no other.
 - Each segment joins two consecutive passages. Its speed is their distance over their time, to the
   nearest 0.001 m/s, with halves rounded up.
-- A log that's accepted has strictly increasing times.
+- The samples that are read from a log have strictly increasing times.
 
 These rules say that a report is right if there is one, and not that a run gets one. They go by the
 plan as it's stored, and by the samples that were read from each station's stored log. What comes
 before and after is only tested:
 - reading the plan, and keeping each upload under the right station
-- reading a log from the disk, deciding whether it's valid, and getting its samples from it
+- reading a log from the disk, deciding whether it's valid, and getting its samples from it, which
+  leaves out a leap second's
 - saving the report unchanged, fetching the run that was asked for, and writing it as JSON
 
 A report that an earlier version saved stays as it is, with the steps that that version found.

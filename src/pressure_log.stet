@@ -34,6 +34,7 @@ pub fn parse(bytes: [u8]) -> List<Sample> {
 
   var samples = List<Sample>()
   while next_row(edit reader) is some(row) {
+    if is_in_leap_second(row, reader) { continue }
     at = row.time.moment()
     if samples.last() is some(last) and at <= last.at {
       fail BadLog { problem: "the time isn't after the one before, on line {reader.line}" }
@@ -43,6 +44,13 @@ pub fn parse(bytes: [u8]) -> List<Sample> {
   }
 
   samples
+}
+
+// A Timestamp takes 23:59:60 UTC for the first second of the next day, so only the reader's text
+// tells them apart.
+fn is_in_leap_second(row: Row, reader: csv.Reader) -> Bool {
+  (seconds, _) = row.time.to_parts()
+  seconds % 86_400 == 0 and reader.get("time") is some(written) and written.contains(":60")
 }
 
 fn next_row(edit reader: csv.Reader) -> Row? {
