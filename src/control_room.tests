@@ -102,6 +102,17 @@ test "a login that joining would refuse stops the server, and changes no account
   })
 }
 
+test "an operator who takes a deleted control room's name isn't made the control room" {
+  with_control_room((_, run) => {
+    expect logged_in("control", first).delete("/me").status() == 204
+    namesake = sign_up("control")
+    expect_no_start("control", first, blamed: "CONTROL_ROOM_NAME")
+
+    start_as("desk", first)
+    expect namesake.get(run).status() == 404 and logged_in("desk", first).get(run).status() == 200
+  })
+}
+
 test "a password is taken as it's written, and is never printed or saved" {
   password = " tabs\tand spaces "
   with_control_room((_, run) => {

@@ -2,7 +2,7 @@
 import json
 import server/access_test { Customer }
 import server/request_search
-import server/scenarios { Reply, TestClient, anonymous, day, wait }
+import server/scenarios { Reply, TestClient, anonymous, day, start, wait }
 import server/two_worlds
 import ./clients { create_run, log_in, prepare_run, replay_run, sign_up, with_server }
 import ./fixtures { log_with_step, three_stations }
@@ -26,8 +26,17 @@ test "each route keeps operators apart" {
   access_test.run(with_server, set_up_operator)
 }
 
+// The search may delete the control room, join under its name and then restart the server, which
+// rightly refuses to start if it's given that name. So its restarts aren't given one.
+fn with_unnamed_restarts(scene: fn()) {
+  with_server(() => {
+    start(["CONTROL_ROOM_NAME="])
+    scene()
+  })
+}
+
 test "no sequence of requests breaks a rule" (seed: request_search.Seed) {
-  request_search.run(with_server, seed, set_up_operator)
+  request_search.run(with_unnamed_restarts, seed, set_up_operator)
 }
 
 test "nobody else can tell that Ann has a run" {
