@@ -75,7 +75,7 @@
 - A run shows as `queued` while it's being replayed. If the disk is full, it stays queued until its
   report can be saved.
 - If a log can't be read from the disk, or there's no memory for the replay or its report, it's tried
-  up to 30 more times, about a second or more apart. Then the run fails, and its `problem` gives the last
+  up to 30 more times, a second or more apart. Then the run fails, and its `problem` gives the last
   try's trouble: the log to upload again, or the word "memory".
 - Only an operator's four oldest queued runs are tried, so four that are being retried hold up that
   operator's later ones, and nobody else's.

@@ -24,7 +24,7 @@ the server doesn't start. `POST /join` then needs the header `Join-Code` with ex
 otherwise gets 403. Existing accounts never need the code, so it can be changed at any restart.
 
 **Give the server 512 MB of memory, plus twice what its runs take.** Every run is kept in memory, apart
-from its logs. Allow 2 KB for each run and 0.5 KB for each of its stations, so 1 GB suits 20,000 runs
+from its logs. Allow 2 KB for each run and 1 KB for each of its stations, so 1 GB suits 10,000 runs
 of 20 stations. The limit is `STET_MEMORY`, as in `STET_MEMORY=1G`, or else the container's or the
 machine's. With too little, a run is retried for about half a minute, and then fails with "memory" in
 its `problem`. At 64 MB, that happens to any run with a 32 MiB log. Once the runs fill three quarters of
