@@ -1,12 +1,5 @@
 # Notes
 
-## Open questions
-- Should the control room's name stay reserved if it deletes its account? Today an operator can then
-  join under it, and the server won't start again until `CONTROL_ROOM_NAME` is changed. Someone who has
-  the leaked password could do both, unless a join code stops them.
-- Should a row at 23:59:60 UTC be left out on any day? Today that's only on June 30 and December 31,
-  apart from the last day of 9999. On another day it isn't a valid time, and fails the run.
-
 ## Rules that must always hold
 1. A pig never goes backward: accepted passages increase strictly in both distance and time.
 2. The speed between two consecutive passages is within the bounds that I declared for the run.
@@ -46,9 +39,11 @@
   written or once it's corrected, whether or not it's a step's.
 - Passages are chosen by their true times, so the speed bounds, a launch's reach and a track's miss
   all go by those. A launch's own times are taken as true, whatever the launcher's clock says.
-- A log's other columns are ignored, but the whole log has to be UTF-8, and two columns can't have
-  the same name. Its last row needs no line end, so a file that was cut in the middle of its last
-  number is read as it stands.
+- A log's other columns are ignored, but the whole log has to be UTF-8. Two columns can't have the
+  same name, though any number may have none. Its last row needs no line end, so a file that was cut
+  in the middle of its last number is read as it stands.
+- A row at 23:59:60 UTC on any day but June 30 or December 31, or on the last day of 9999, isn't a
+  valid time, and fails the run.
 - Windows count samples, whatever the gaps in time between them.
 - Without an expected speed, the earliest step in reach that fits is the passage, and the choice is
   never revisited. The first passage has nothing to follow, so it's the earliest step in reach at the
@@ -91,8 +86,9 @@
   of them.
 - Someone else's run gets 404, as if it didn't exist. So does the control room if it tries to change
   one.
-- If the control room deletes its account, the next start with both settings makes a new one, unless an
-  operator has taken the name by then.
+- If the control room deletes its account, the next start with both settings makes a new one. Its name
+  isn't reserved meanwhile, and if an operator takes it, the server won't start until
+  `CONTROL_ROOM_NAME` is changed.
 - A former control room's right password gets 403, and nobody can join under its name. A run that it
   had started still finishes.
 - Names that differ only in case are one account, so such a change to `CONTROL_ROOM_NAME` does nothing.
