@@ -1,9 +1,9 @@
 import tasks
 import server/scenarios {
-  Reply, TestClient, anonymous, as_user, checkpoint, count_files_containing, kill, main_host,
-  run_command, start, write_bytes,
+  TestClient, anonymous, as_user, checkpoint, count_files_containing, main_host, run_command, start,
+  write_bytes,
 }
-import ./clients { create_run, sign_up, with_server }
+import ./clients { create_run, sign_up, try_log_in, try_sign_up, with_server }
 import ./main
 
 with scenarios
@@ -12,19 +12,21 @@ const code = "north-line-2027-pigs"
 
 fn with_code(sent: Str) -> TestClient { anonymous().with_header("Join-Code", sent) }
 
-fn join_as(client: TestClient, name: Str) -> Reply {
-  client.post("/join", "name={name}&password={name}+password", :form)
-}
-
-fn can_log_in(name: Str) -> Bool {
-  anonymous().post("/login", "name={name}&password={name}+password", :form).status() == 200
+test "a name and a password may be sent as a form" {
+  with_server(() => {
+    for path in ["/join", "/login"] {
+      ann = as_user("ann")
+        .with_login(anonymous().post(path, "name=ann&password=ann+password", :form))
+      _ = create_run(ann)
+    }
+  })
 }
 
 test "while a code is set, only a request that has exactly that code can join" {
   with_server(() => {
     _ = sign_up("ann")
     start(["JOIN_CODE={code}"])
-    refusal = join_as(anonymous(), "bo")
+    refusal = try_sign_up("bo")
     expect refusal.status() == 403
 
     strangers = [
@@ -38,15 +40,15 @@ test "while a code is set, only a request that has exactly that code can join" {
     // The name may be free, taken or unusable.
     for stranger in strangers {
       for name in ["bo", "ann", "control", ""] {
-        reply = join_as(stranger, name)
+        reply = try_sign_up(name, from: stranger)
         expect reply.status() == 403 and reply.body == refusal.body
       }
     }
 
-    expect not can_log_in("bo")
-    expect join_as(with_code(code), "ann").status() == 409
-    expect join_as(with_code(code), "bo").status() == 200
-    expect can_log_in("bo")
+    expect try_log_in("bo").status() != 200
+    expect try_sign_up("ann", from: with_code(code)).status() == 409
+    expect try_sign_up("bo", from: with_code(code)).status() == 200
+    expect try_log_in("bo").status() == 200
   })
 }
 
@@ -68,13 +70,13 @@ test "a header that's empty, repeated or not UTF-8 gets the same 403" {
   with_server(() => {
     start(["JOIN_CODE={code}"])
     reply = write_bytes("stranger", request, 1s).body
-    expect reply.starts_with("HTTP/1.1 403") and reply.ends_with(join_as(anonymous(), "bo").body)
-    expect not can_log_in("bo")
+    expect reply.starts_with("HTTP/1.1 403") and reply.ends_with(try_sign_up("bo").body)
+    expect try_log_in("bo").status() != 200
   })
 }
 
 test "if no code is set, anyone may join, whatever header they send" {
-  with_server(() => expect join_as(with_code("anything"), "ann").status() == 200)
+  with_server(() => expect try_sign_up("ann", from: with_code("anything")).status() == 200)
 }
 
 test "accounts work without the code, also after it changes, but the old code is of no more use" {
@@ -82,7 +84,7 @@ test "accounts work without the code, also after it changes, but the old code is
     ann = sign_up("ann")
     run = create_run(ann)
     start(["JOIN_CODE={code}"])
-    bo = as_user("bo").with_login(join_as(with_code(code), "bo"))
+    bo = sign_up("bo", from: with_code(code))
     expect clients.log_in("ann").get(run).status() == 200
 
     start(["JOIN_CODE=south-line-2028-pigs"])
@@ -91,8 +93,8 @@ test "accounts work without the code, also after it changes, but the old code is
     }
 
     for client in [bo, clients.log_in("bo")] { _ = create_run(client) }
-    expect join_as(with_code(code), "cy").status() == 403
-    expect join_as(with_code("south-line-2028-pigs"), "cy").status() == 200
+    expect try_sign_up("cy", from: with_code(code)).status() == 403
+    expect try_sign_up("cy", from: with_code("south-line-2028-pigs")).status() == 200
   })
 }
 
@@ -101,11 +103,14 @@ test "a stranger who races an operator for a name doesn't get it" {
     start(["JOIN_CODE={code}"])
     racers =
       [anonymous(), with_code(code)].map(client => client.with_header("idempotency-key", "k"))
-    statuses = simulate(only: [], () => tasks.map(racers, client => join_as(client, "bo").status()))
+    statuses = simulate(
+      only: [],
+      () => tasks.map(racers, client => try_sign_up("bo", from: client).status()),
+    )
     expect statuses == [403, 200]
 
     // Nor is the stranger given the operator's reply, as if they were repeating that request.
-    expect join_as(racers[0], "bo").status() == 403
+    expect try_sign_up("bo", from: racers[0]).status() == 403
   })
 }
 
@@ -124,8 +129,8 @@ test "a code of 16 characters will do" {
   shortest = each("sixteen letters!", "é".repeat(16))
   with_server(() => {
     start(["JOIN_CODE={shortest}"])
-    expect join_as(anonymous(), "ann").status() == 403
-    expect join_as(with_code(shortest), "ann").status() == 200
+    expect try_sign_up("ann").status() == 403
+    expect try_sign_up("ann", from: with_code(shortest)).status() == 200
   })
 }
 
@@ -134,7 +139,7 @@ test "the code is never sent back, printed or saved" {
     since = checkpoint()
     start(["JOIN_CODE={code}"])
     for client in [anonymous(), with_code("{code}s"), with_code(code)] {
-      for name in ["ann", "ann", ""] { expect not join_as(client, name).contains(code) }
+      for name in ["ann", "ann", ""] { expect not try_sign_up(name, from: client).contains(code) }
       expect not client.post("/join", "\{").contains(code)
     }
 

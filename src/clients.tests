@@ -10,13 +10,25 @@ pub fn with_server(scene: fn()) {
   scenarios.run(main.main, settings: settings, scene)
 }
 
-pub fn sign_up(name: Str) -> TestClient {
-  as_user(name).with_login(anonymous().post("/join", "name={name}&password={name}+password", :form))
+// Unless it's given another, an account's password is its name and then " password".
+fn login_of(name: Str, password: Str?) -> Text {
+  json.object().put("name", name).put("password", password else "{name} password").finish()
 }
 
-pub fn log_in(name: Str) -> TestClient {
-  as_user(name)
-    .with_login(anonymous().post("/login", "name={name}&password={name}+password", :form))
+pub fn try_sign_up(name: Str, password: Str? = none, from: TestClient = anonymous()) -> Reply {
+  from.post("/join", login_of(name, password))
+}
+
+pub fn try_log_in(name: Str, password: Str? = none) -> Reply {
+  anonymous().post("/login", login_of(name, password))
+}
+
+pub fn sign_up(name: Str, from: TestClient = anonymous()) -> TestClient {
+  as_user(name).with_login(try_sign_up(name, from: from))
+}
+
+pub fn log_in(name: Str, password: Str? = none) -> TestClient {
+  as_user(name).with_login(try_log_in(name, password))
 }
 
 // Returns the path of a new run with the stations a, b and c.

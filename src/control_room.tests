@@ -1,9 +1,8 @@
-import json
 import server/scenarios {
-  Reply, TestClient, anonymous, as_user, checkpoint, count_files_containing, main_host, run_command,
-  send_sigterm, start,
+  TestClient, as_user, checkpoint, count_files_containing, main_host, run_command, send_sigterm,
+  start,
 }
-import ./clients { create_run, prepare_run, replayed, sign_up }
+import ./clients { create_run, log_in, prepare_run, replayed, sign_up, try_log_in, try_sign_up }
 import ./main
 
 with scenarios
@@ -25,14 +24,6 @@ fn with_control_room(scene: fn(TestClient, Str)) {
   })
 }
 
-fn send_login(path: Str, name: Str, password: Str) -> Reply {
-  anonymous().post(path, json.object().put("name", name).put("password", password).finish())
-}
-
-fn logged_in(name: Str, password: Str) -> TestClient {
-  as_user(name).with_login(send_login("/login", name, password))
-}
-
 fn expect_no_start(name: Str, password: Str, blamed: Str) {
   if scenarios.program_is_running() { send_sigterm() }
   ended = run_command("CONTROL_ROOM_NAME='{name}' CONTROL_ROOM_PASSWORD='{password}' DATA=data")
@@ -42,14 +33,14 @@ fn expect_no_start(name: Str, password: Str, blamed: Str) {
 
 test "a new password withdraws the old one and its tokens, and the same one keeps them" {
   with_control_room((ann, run) => {
-    control = logged_in("control", first)
+    control = log_in("control", first)
     start_as("control", first)
     expect control.get(run).status() == 200
 
     start_as("control", second)
     expect control.get(run).status() == 401
-    expect send_login("/login", "control", first).status() == 401
-    expect logged_in("control", second).get(run).status() == 200
+    expect try_log_in("control", first).status() == 401
+    expect log_in("control", second).get(run).status() == 200
     expect ann.get(run).status() == 200
   })
 }
@@ -57,13 +48,13 @@ test "a new password withdraws the old one and its tokens, and the same one keep
 test "a new name shuts out the old account, until it's named again" {
   with_control_room((ann, run) => {
     start_as("control", second)
-    control = logged_in("control", second)
+    control = log_in("control", second)
     own_run = create_run(control)
 
     start_as("desk", second)
-    desk = logged_in("desk", second)
+    desk = log_in("desk", second)
     expect desk.get(run).status() == 200 and desk.get(own_run).text_at("operator_name") == "control"
-    expect send_login("/login", "control", second).status() == 403
+    expect try_log_in("control", second).status() == 403
     expect control.get(run).status() == 401
 
     expect_no_start("ann", second, blamed: "CONTROL_ROOM_NAME")
@@ -72,10 +63,10 @@ test "a new name shuts out the old account, until it's named again" {
     expect desk.get(run).status() == 200 and ann.get(run).status() == 200
 
     start_as("control", third)
-    for past in [first, second] { expect send_login("/login", "control", past).status() == 401 }
-    back = logged_in("control", third)
+    for past in [first, second] { expect try_log_in("control", past).status() == 401 }
+    back = log_in("control", third)
     expect back.get(run).status() == 200 and back.delete(own_run).status() == 204
-    expect desk.get(run).status() == 401 and send_login("/login", "desk", second).status() == 403
+    expect desk.get(run).status() == 401 and try_log_in("desk", second).status() == 403
   })
 }
 
@@ -90,13 +81,13 @@ test "a login that joining would refuse stops the server, and changes no account
   )
 
   with_control_room((ann, run) => {
-    control = logged_in("control", first)
-    expect send_login("/join", name, password).status() is 400 | 409
+    control = log_in("control", first)
+    expect try_sign_up(name, password).status() is 400 | 409
     expect_no_start(name, password, blamed)
 
     start_as("", "")
-    expect send_login("/login", name, password).status() != 200
-    for client in [control, logged_in("control", first), ann, clients.log_in("ann")] {
+    expect try_log_in(name, password).status() != 200
+    for client in [control, log_in("control", first), ann, log_in("ann")] {
       expect client.get(run).status() == 200
     }
   })
@@ -104,12 +95,12 @@ test "a login that joining would refuse stops the server, and changes no account
 
 test "an operator who takes a deleted control room's name isn't made the control room" {
   with_control_room((_, run) => {
-    expect logged_in("control", first).delete("/me").status() == 204
+    expect log_in("control", first).delete("/me").status() == 204
     namesake = sign_up("control")
     expect_no_start("control", first, blamed: "CONTROL_ROOM_NAME")
 
     start_as("desk", first)
-    expect namesake.get(run).status() == 404 and logged_in("desk", first).get(run).status() == 200
+    expect namesake.get(run).status() == 404 and log_in("desk", first).get(run).status() == 200
   })
 }
 
@@ -118,7 +109,7 @@ test "a password is taken as it's written, and is never printed or saved" {
   with_control_room((_, run) => {
     since = checkpoint()
     start_as("control", password)
-    control = logged_in("control", password)
+    control = log_in("control", password)
     start_as("Control", password)
     expect control.get(run).status() == 200
     expect not since.output().contains("and spaces") and since.places_reached("and spaces") == []
@@ -128,7 +119,7 @@ test "a password is taken as it's written, and is never printed or saved" {
 
 test "a run that the control room started still finishes once it's shut out" {
   with_control_room((_, _) => {
-    control = logged_in("control", first)
+    control = log_in("control", first)
     run = prepare_run(control)
     main_host().edit_disk(
       disk => disk.denied = disk.files.keys().filter(path => disk.files[path].starts_with("time,"))
@@ -137,7 +128,7 @@ test "a run that the control room started still finishes once it's shut out" {
 
     start_as("desk", second)
     main_host().edit_disk(disk => disk.denied.clear())
-    expect replayed(logged_in("desk", second), run).text_at("status") == "finished"
+    expect replayed(log_in("desk", second), run).text_at("status") == "finished"
   })
 }
 
@@ -163,12 +154,12 @@ test "the first start after an upgrade leaves one of the control rooms that were
     }
 
     start([])
-    earlier = ["control", "desk", "night"].map(name => logged_in(name, first))
+    earlier = ["control", "desk", "night"].map(name => log_in(name, first))
     start_as("desk", second)
-    expect logged_in("desk", second).get(create_run(sign_up("ann"))).status() == 200
+    expect log_in("desk", second).get(create_run(sign_up("ann"))).status() == 200
     for client in earlier {
       expect client.get("/runs").status() == 401
-      expect send_login("/login", client.name, first).status() is 401 | 403
+      expect try_log_in(client.name, first).status() is 401 | 403
     }
   })
 }
@@ -186,7 +177,7 @@ test "after any series of starts, only the latest login and its own tokens see a
   passwords = [first, second]
   with_control_room((ann, run) => {
     var current: (Name, Int)? = (:control, 0)
-    var tokens: List<Token> = [Token { client: logged_in("control", first), is_live: true }]
+    var tokens: List<Token> = [Token { client: log_in("control", first), is_live: true }]
     for event in events {
       previous = current
       match event {
@@ -208,7 +199,7 @@ test "after any series of starts, only the latest login and its own tokens see a
       for edit token in tokens { token.is_live = token.is_live and current == previous }
       for name in Name.all {
         for number, password in passwords {
-          reply = send_login("/login", name.name, password)
+          reply = try_log_in(name.name, password)
           if current == (name, number) {
             tokens.push(Token { client: as_user(name.name).with_login(reply), is_live: true })
           } else {
@@ -221,7 +212,7 @@ test "after any series of starts, only the latest login and its own tokens see a
         expect token.client.get(run).status() == if token.is_live { 200 } else { 401 }
       }
 
-      for operator in [ann, clients.log_in("ann")] { expect operator.get(run).status() == 200 }
+      for operator in [ann, log_in("ann")] { expect operator.get(run).status() == 200 }
     }
   })
 }

@@ -3,7 +3,7 @@ import server/scenarios {
   TestClient, anonymous, as_user, becomes_true, checkpoint, count_files_containing, kill,
   set_disk_fault, start, wait,
 }
-import ./clients { create_run, log_in, prepare_run, replay_run, sign_up, with_server }
+import ./clients { create_run, log_in, prepare_run, replay_run, sign_up, try_sign_up, with_server }
 import ./fixtures { log_with_step, three_stations }
 import ./plan { max_stations, Plan, Station }
 
@@ -66,7 +66,7 @@ test "each reply about a run has its operator's id and name, as /join returned t
   with_server(() => {
     control = log_in("control")
     for i, name in ["ann", "bo", "Cy"] {
-      joined = anonymous().post("/join", "name={name}&password=a+long+password", :form)
+      joined = try_sign_up(name)
       operator = as_user(name).with_login(joined)
       expected = (joined.text_at("id"), some(joined.text_at("name")))
 
