@@ -1,8 +1,10 @@
 // Allowing for a logger whose clock is off, through the whole server.
 import server/scenarios { Reply, TestClient, kill, start }
-import ./clients { log_in, replay_run, sign_up, with_server }
+import ./clients { create_run_with, log_in, replay_run, sign_up, with_server }
+import ./fixtures { log_of_rows }
 import ./north_line {
-  Logged, expected_speed, launch, line, log_of, only, passages, plan_of, replay, speeds, unseen,
+  Logged, expected_speed, launch, line, log_with_pulses, only, passages, plan_of, replay, speeds,
+  unseen,
 }
 
 with scenarios
@@ -79,7 +81,7 @@ test "a fast clock is corrected in the report and the results, even after a rest
     start([])
     path = "/runs/{run.text_at("id")}"
     expect ann.get(path).body == run.body
-    expect ann.get("{path}/logs/valve").body == log_of([22])
+    expect ann.get("{path}/logs/valve").body == log_with_pulses([22])
   })
 }
 
@@ -151,10 +153,8 @@ test "a launch is in true time, and so are the steps that are in its reach" {
 // Replays a launcher whose log has no step, and a sample at each of these times.
 fn replay_times(operator: TestClient, ahead: Str, times: [Str]) -> Reply {
   plan = plan_of([Logged { station: "launcher", steps: [], clock_ahead_s: ahead }], [])
-  run = "/runs/{operator.post("/runs", plan).text_at("id")}"
-  log = "time,upstream_mbar,downstream_mbar\n" + times.map(at => "{at},0,0\n").join("")
-  expect operator.put("{run}/logs/launcher", log, :text).status() == 204
-  replay_run(operator, run)
+  log = log_of_rows(times.map(at => "{at},0,0"))
+  replay_run(operator, create_run_with(operator, plan, [("launcher", log)]))
 }
 
 test "a run fails, and names the station, if a time would be corrected past the year 9999" {

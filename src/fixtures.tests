@@ -17,14 +17,24 @@ pub fn three_stations(title: Str = "north line") -> Plan {
   }
 }
 
-// A log of a sample every ten seconds, whose differential rises by 300 mbar at that many seconds
-// after the start of 1970.
-pub fn log_with_step(second: Int) -> Text {
-  var log = "time,upstream_mbar,downstream_mbar\n"
-  for i in -5..5 {
-    at = Moment.from_seconds(second + i * 10)
-    log.add("{time.format(at)},{if i < 0 { 42_050 } else { 42_350 }},42000\n")
-  }
+// Each row is a time and the two pressures, with commas between them.
+pub fn log_of_rows(rows: [Text]) -> Text {
+  "time,upstream_mbar,downstream_mbar\n" + rows.map(row => "{row}\n").join("")
+}
 
-  log
+// A log of a sample every ten seconds from `first`, with these differentials.
+pub fn log_of_levels(first: Moment, levels: [Int], downstream_mbar: Int = 42_000) -> Text {
+  log_of_rows(List.filled_by(levels.size, i => {
+    "{time.format(first + 10s * i)},{downstream_mbar + levels[i]},{downstream_mbar}"
+  }))
+}
+
+// A log whose differential rises by 300 mbar at that many seconds after the start of 1970. It has
+// five samples on each side of that.
+pub fn log_with_step(second: Int) -> Text {
+  log_of_levels(Moment.from_seconds(second - 50), List.filled(5, 50) + List.filled(5, 350))
+}
+
+pub fn six_oclock() -> Moment {
+  time.parse("2027-01-07T06:00:00Z") else panic("that's a time")
 }

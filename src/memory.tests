@@ -1,13 +1,11 @@
 // A started run ends with no restart, whatever a shortage of memory does to the server. A scene has
 // no memory limit, so these imitate what one does. slow/short_memory.stet has a real one.
-import json
 import runtime
 import sim
 import system { LogLevel, LogRecord }
-import tasks
 import server/scenarios { TestClient, becomes_true, main_host, set_disk_fault, wait }
-import ./clients { replay_run, sign_up, with_server }
-import ./fixtures { log_with_step, three_stations }
+import ./clients { prepare_run, replay_run, sign_up, with_server }
+import ./fixtures { three_stations }
 import ./main
 import ./plan { Plan, Station }
 
@@ -34,13 +32,7 @@ fn prepare_long_run(operator: TestClient) -> Text {
     Station { name: i.zero_pad(64), distance_m: 1000 * i, threshold_mbar: 100 }
   })
 
-  plan = json.encode(Plan { ..three_stations(), stations })
-  run = "/runs/{operator.post("/runs", plan).text_at("id")}"
-  for i, station in stations {
-    expect operator.put("{run}/logs/{station.name}", log_with_step(500 * i), :text).status() == 204
-  }
-
-  run
+  prepare_run(operator, List.filled_by(10, i => 500 * i), Plan { ..three_stations(), stations })
 }
 
 // Returns runs that have been started, and are being retried because their logs can't be read.

@@ -1,8 +1,8 @@
 // A line of three stations for scenes to replay, and short forms of its reports.
 import json { Json }
-import time
 import server/scenarios { Reply, TestClient }
-import ./clients { replay_run }
+import ./clients { create_run_with, replay_run }
+import ./fixtures { log_of_levels, six_oclock }
 
 // Minutes after 06:00.
 pub type Minute = Size
@@ -10,20 +10,19 @@ pub type Minute = Size
 const distances: Map<Text, Int> =
   Map.of_pairs([("launcher", 0), ("valve", 1200), ("receiver", 2400)])
 
-// A sample every ten seconds from 06:00, for at least an hour, with a step at each of these times.
-pub fn log_of(steps: [Minute]) -> Text {
-  first = time.parse("2027-01-07T06:00:00Z") else panic("that's a time")
-  var raised = List.filled(6 * max(60, (steps.last() else 0) + 2), false)
+// Steps may be just a minute, or six samples, apart, and each has to rise above more than half of
+// the plan's window of four. A longer pulse would leave too few low samples, and hide the next
+// step.
+const samples_per_pulse = 3
+
+// A log from 06:00, for at least an hour, with a pulse that makes a step at each of these times.
+pub fn log_with_pulses(steps: [Minute]) -> Text {
+  var levels = List.filled(6 * max(60, (steps.last() else 0) + 2), 0)
   for minute in steps {
-    for i in 0..3 { raised[6 * minute + i] = true }
+    for i in 0..samples_per_pulse { levels[6 * minute + i] = 300 }
   }
 
-  var log = "time,upstream_mbar,downstream_mbar\n"
-  for i, is_raised in raised {
-    log.add("{time.format(first + 10s * i)},{if is_raised { 300 } else { 0 }},0\n")
-  }
-
-  log
+  log_of_levels(six_oclock(), levels, downstream_mbar: 0)
 }
 
 pub fn launch(earliest: Str, latest: Str) -> Text {
@@ -59,13 +58,8 @@ pub fn line(launcher: [Minute], valve: [Minute], receiver: [Minute]) -> List<Log
 }
 
 pub fn replay(operator: TestClient, logs: [Logged], fields: [Text], min_speed: Int = 1) -> Reply {
-  plan = plan_of(logs, fields, min_speed)
-  run = "/runs/{operator.post("/runs", plan).text_at("id")}"
-  for log in logs {
-    expect operator.put("{run}/logs/{log.station}", log_of(log.steps), :text).status() == 204
-  }
-
-  replay_run(operator, run)
+  uploads = logs.map(log => (log.station, log_with_pulses(log.steps)))
+  replay_run(operator, create_run_with(operator, plan_of(logs, fields, min_speed), uploads))
 }
 
 fn hour_and_minute(at: Str) -> Text {

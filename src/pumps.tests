@@ -2,8 +2,8 @@
 import server/scenarios { TestClient, kill, start }
 import ./clients { log_in, replay_run, sign_up, with_server }
 import ./north_line {
-  Logged, Minute, expected_speed, launch, line, log_of, only, passages, plan_of, replay, speeds,
-  unseen,
+  Logged, Minute, expected_speed, launch, line, log_with_pulses, only, passages, plan_of, replay,
+  speeds, unseen,
 }
 
 with scenarios
@@ -168,7 +168,9 @@ test "with an expected speed, a run fails with 10,001 steps in reach, and finish
         + "This one has more, and launcher has the most, with 10,001."
 
     run = "/runs/{failed.text_at("id")}"
-    expect ann.put("{run}/logs/launcher", log_of(every_two_minutes(10_000)), :text).status() == 204
+    expect ann.put("{run}/logs/launcher", log_with_pulses(every_two_minutes(10_000)), :text)
+        .status()
+      == 204
     expect passages(replay_run(ann, run))
       == "launcher 06:02 doubtful [06:04 06:06 06:08 06:10 06:12]"
   })

@@ -1,22 +1,16 @@
 // What a report says of a rise that's noisy or that closely follows another, of a dip and of a leap
 // second.
 import json
-import time
 import server/scenarios { Reply }
-import ./clients { replay_run, sign_up, with_server }
+import ./clients { create_run_with, replay_run, sign_up, with_server }
+import ./fixtures { log_of_levels, log_of_rows, six_oclock }
 import ./plan { Metres, SampleCount, SpeedBounds }
 
 with scenarios
 
-// A log of a sample every ten seconds from 06:00. Each stretch is a differential and its count.
-fn log_of(stretches: [(Int, Size)]) -> Text {
-  start = time.parse("2027-01-07T06:00:00Z") else panic("that's a time")
-  var log = "time,upstream_mbar,downstream_mbar\n"
-  for i, differential in stretches.flat_map(((level, count)) => List.filled(count, level)) {
-    log.add("{time.format(start + 10s * i)},{42_000 + differential},42000\n")
-  }
-
-  log
+// A log from 06:00. Each stretch is a differential and its count of samples.
+fn log_of_stretches(stretches: [(Int, Size)]) -> Text {
+  log_of_levels(six_oclock(), stretches.flat_map(((level, count)) => List.filled(count, level)))
 }
 
 // Replays these stations' logs for a pig that goes at 1 to 4 m/s.
@@ -38,19 +32,15 @@ fn replay_logs(
   }
 
   ann = sign_up("ann")
-  run = "/runs/{ann.post("/runs", json.encode(plan)).text_at("id")}"
-  for (name, _, log) in logs {
-    expect ann.put("{run}/logs/{name}", log, :text).status() == 204
-  }
-
-  replay_run(ann, run)
+  uploads = logs.map(((name, _, log)) => (Text(name), log))
+  replay_run(ann, create_run_with(ann, json.encode(plan), uploads))
 }
 
 // The pig is launched at 06:00:40.
 fn replay_valve(distance_m: Metres, stretches: [(Int, Size)]) -> Reply {
   run = replay_logs([
-    ("launcher", 0, log_of([(0, 4), (300, 20)])),
-    ("valve", distance_m, log_of(stretches)),
+    ("launcher", 0, log_of_stretches([(0, 4), (300, 20)])),
+    ("valve", distance_m, log_of_stretches(stretches)),
   ])
 
   expect run.text_at("report.passages.0.at") == "2027-01-07T06:00:40.000Z"
@@ -94,7 +84,7 @@ const early_rise: List<(Int, Size)> = [(0, 3), (300, 1), (150, 1), (300, 7)]
 
 test "a noisy rise that began in the first window has no step" {
   with_server(() => {
-    run = replay_logs([("launcher", 0, log_of(early_rise))])
+    run = replay_logs([("launcher", 0, log_of_stretches(early_rise))])
     expect run.json_at("report.passages") == "[]"
     expect run.int_at("report.unseen.0.steps_rejected") == 0
   })
@@ -102,14 +92,14 @@ test "a noisy rise that began in the first window has no step" {
 
 test "a rise in the first window doesn't hide one that comes well after it" {
   with_server(() => {
-    run = replay_logs([("launcher", 0, log_of(early_rise + [(600, 4)]))])
+    run = replay_logs([("launcher", 0, log_of_stretches(early_rise + [(600, 4)]))])
     expect run.text_at("report.passages.0.at") == "2027-01-07T06:02:00.000Z"
   })
 }
 
 // Returns the time of a lone station's passage with a hold of 3, or none if it has no step at all.
 fn passage_in(stretches: [(Int, Size)]) -> Text? {
-  run = replay_logs([("launcher", 0, log_of(stretches))], hold_samples: 3)
+  run = replay_logs([("launcher", 0, log_of_stretches(stretches))], hold_samples: 3)
   if run.int_at("report.passages.size") == 1 { return run.text_at("report.passages.0.at") }
   expect run.int_at("report.unseen.0.steps_rejected") == 0
   none
@@ -144,8 +134,8 @@ test "a rise has to be the threshold above more than half of the window before i
 
 fn replay_leap(levels: Str, leap: Str = "2016-12-31T23:59:60Z") -> Reply {
   times = ["2016-12-31T23:59:58Z", "2016-12-31T23:59:59Z", leap, "2017-01-01T00:00:00Z"]
-  var log = "time,upstream_mbar,downstream_mbar\n"
-  for i, level in levels.words().list() { log.add("{times[i]},{level},0\n") }
+  upstream = levels.words().list()
+  log = log_of_rows(List.filled_by(times.size, i => "{times[i]},{upstream[i]},0"))
   replay_logs([("launcher", 0, log)], window_samples: 1)
 }
 

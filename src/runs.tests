@@ -3,7 +3,9 @@ import server/scenarios {
   TestClient, anonymous, as_user, becomes_true, checkpoint, count_files_containing, kill,
   set_disk_fault, start, wait,
 }
-import ./clients { create_run, log_in, prepare_run, replay_run, sign_up, try_sign_up, with_server }
+import ./clients {
+  create_run, create_run_with, log_in, prepare_run, replay_run, sign_up, try_sign_up, with_server,
+}
 import ./fixtures { log_with_step, three_stations }
 import ./plan { max_stations, Plan, Station }
 
@@ -169,14 +171,10 @@ test "an operator who has thousands of logs can leave without holding up everyon
   stations =
     List.filled_by(max_stations, i => Station { name: "s{i}", distance_m: i, threshold_mbar: 1 })
   plan = json.encode(Plan { ..three_stations(), stations })
+  logs: List<(Text, Text)> = stations.map(station => (Text(station.name), ""))
   with_server(() => {
     (ann, control) = (sign_up("ann"), log_in("control"))
-    for _ in 0..15 {
-      run = "/runs/{ann.post("/runs", plan).text_at("id")}"
-      for station in stations {
-        expect ann.put("{run}/logs/{station.name}", "", :text).status() == 204
-      }
-    }
+    for _ in 0..15 { _ = create_run_with(ann, plan, logs) }
 
     since = checkpoint()
     expect ann.delete("/me").status() == 204

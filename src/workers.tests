@@ -1,4 +1,3 @@
-import json
 import system { FakeDisk }
 import tasks
 import server/scenarios {
@@ -52,11 +51,7 @@ test "a replay uses the run's window and hold, and each station's own threshold"
   plan.stations[1].threshold_mbar = threshold_at_b
   with_server(() => {
     ann = sign_up("ann")
-    run = "/runs/{ann.post("/runs", json.encode(plan)).text_at("id")}"
-    for i, name in ["a", "b", "c"] {
-      _ = ann.put("{run}/logs/{name}", log_with_step(500 * i), :text)
-    }
-
+    run = prepare_run(ann, [0, 500, 1000], plan)
     expect replay_run(ann, run).int_at("report.passages.size") == seen
   })
 }
