@@ -1,9 +1,9 @@
 import server/scenarios {
-  TestClient, as_user, checkpoint, count_files_containing, main_host, run_command, send_sigterm,
-  start,
+  TestClient, as_user, checkpoint, count_files_containing, run_command, send_sigterm, start,
 }
 import ./clients { create_run, log_in, prepare_run, replayed, sign_up, try_log_in, try_sign_up }
 import ./main
+import ./stored_logs { make_readable, make_unreadable }
 
 with scenarios
 
@@ -121,13 +121,11 @@ test "a run that the control room started still finishes once it's shut out" {
   with_control_room((_, _) => {
     control = log_in("control", first)
     run = prepare_run(control)
-    main_host().edit_disk(
-      disk => disk.denied = disk.files.keys().filter(path => disk.files[path].starts_with("time,"))
-    )
+    make_unreadable()
     expect control.post("{run}/start", "").status() == 202
 
     start_as("desk", second)
-    main_host().edit_disk(disk => disk.denied.clear())
+    make_readable()
     expect replayed(log_in("desk", second), run).text_at("status") == "finished"
   })
 }

@@ -3,11 +3,12 @@
 import runtime
 import sim
 import system { LogLevel, LogRecord }
-import server/scenarios { TestClient, becomes_true, main_host, set_disk_fault, wait }
+import server/scenarios { TestClient, becomes_true, set_disk_fault, wait }
 import ./clients { prepare_run, replay_run, sign_up, with_server }
 import ./fixtures { three_stations }
 import ./main
 import ./plan { Plan, Station }
+import ./stored_logs { make_readable, make_unreadable }
 
 with scenarios
 
@@ -18,12 +19,6 @@ fn problems_once_ended(operator: TestClient, runs: [Text]) -> List<Text> {
     .map(run => operator.get(run))
     .filter(run => run.text_at("status") != "finished")
     .map(run => run.text_at("problem"))
-}
-
-fn set_logs_readable(is_readable: Bool) {
-  main_host().edit_disk(disk => {
-    disk.denied = disk.files.keys().filter(path => not is_readable and path.contains("blobs"))
-  })
 }
 
 // Its report names so many stations that saving it adds to the stored data.
@@ -38,7 +33,7 @@ fn prepare_long_run(operator: TestClient) -> Text {
 // Returns runs that have been started, and are being retried because their logs can't be read.
 fn start_unreadable(operator: TestClient, count: Size) -> List<Text> {
   runs = List.filled_by(count, _ => prepare_long_run(operator))
-  set_logs_readable(false)
+  make_unreadable()
   for run in runs { expect operator.post("{run}/start", "").status() == 202 }
   runs
 }
@@ -74,7 +69,7 @@ test "however often the tasks that replay and retry are stopped, each started ru
       runs = start_unreadable(ann, count)
       expect problems_once_ended(ann, runs).size == count
 
-      set_logs_readable(true)
+      make_readable()
       for run in runs {
         expect replay_run(ann, run).int_at("report.passages.size") == 10
       }
@@ -88,7 +83,7 @@ test "a run whose report there's no memory to keep fails and says so, unless the
     ann = sign_up("ann")
     runs = start_unreadable(ann, 6)
     runtime.simulate_memory_shortage(true)
-    set_logs_readable(true)
+    make_readable()
     wait(20s)
     runtime.simulate_memory_shortage(not is_brief)
 
@@ -103,7 +98,7 @@ test "a full disk isn't taken for a lack of memory, however long it lasts" {
     ann = sign_up("ann")
     runs = start_unreadable(ann, 2)
     set_disk_fault(:full)
-    set_logs_readable(true)
+    make_readable()
     expect not becomes_true(5m, () => runs.any(run => ann.get(run).text_at("status") != "queued"))
 
     set_disk_fault(:ok)

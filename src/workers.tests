@@ -1,4 +1,3 @@
-import system { FakeDisk }
 import tasks
 import server/scenarios {
   TestClient, becomes_true, checkpoint, kill, main_host, remove_file, send_sigterm, set_disk_fault,
@@ -7,6 +6,7 @@ import server/scenarios {
 import ./clients { prepare_run, replay_run, replayed, sign_up, with_server }
 import ./fixtures { log_with_step, three_stations }
 import ./plan { Plan }
+import ./stored_logs { make_readable, make_unreadable, path_of }
 
 with scenarios
 
@@ -170,13 +170,13 @@ test "a read that fails once doesn't fail a run" {
 test "a log that can't be read for 20 s doesn't fail its run" {
   with_server(() => {
     ann = sign_up("ann")
-    (run, path) = (prepare_run(ann), path_of(log_with_step(600)))
-    main_host().edit_disk(disk => disk.denied.push(path))
+    run = prepare_run(ann)
+    make_unreadable(log_with_step(600))
     expect ann.post("{run}/start", "").status() == 202
 
     wait(20s)
     expect ann.get(run).text_at("status") == "queued"
-    main_host().edit_disk(disk => disk.denied.clear())
+    make_readable()
     expect replayed(ann, run).int_at("report.passages.size") == 3
   })
 }
@@ -193,17 +193,6 @@ test "a job that's stopped for memory doesn't fail its run, or leave it queued" 
     // The request may have been what was stopped.
     if ann.get(run).text_at("status") == "draft" { _ = ann.post("{run}/start", "") }
     expect replayed(ann, run).int_at("report.passages.size") == 3
-  })
-}
-
-// Returns where the server keeps the log that has this text.
-fn path_of(log: Str) -> Text {
-  main_host().edit_disk(disk => {
-    [path] = disk.files.keys().filter(path => disk.files[path].starts_with(log)) else {
-      panic("one file has the log")
-    }
-
-    path
   })
 }
 
@@ -228,13 +217,15 @@ type Damage = lost | unreadable | cut_short(Percent) | bit_flipped(Percent) | le
 type Percent = Int where 0 <= it < 100
 type StationNumber = Int where 0 <= it < 3
 
-fn Damage.apply(self, edit disk: FakeDisk, path: Str, log_size: Int) {
+fn Damage.apply(self, log: Str) {
+  (path, host) = (path_of(log), main_host())
   match self {
-    :lost => _ = disk.files.swap_remove(path)
-    :unreadable => disk.denied.push(path)
-    :cut_short(percent) => disk.files[path].truncate(log_size * percent / 100)
-    :bit_flipped(percent) => disk.files[path][log_size * percent / 100] ^= 1
-    :lengthened => disk.files[path].push('\n')
+    :lost => host.edit_disk(disk => _ = disk.files.swap_remove(path))
+    :unreadable => make_unreadable(log)
+    :cut_short(percent) =>
+      host.edit_disk(disk => disk.files[path].truncate(log.size * percent / 100))
+    :bit_flipped(percent) => host.edit_disk(disk => disk.files[path][log.size * percent / 100] ^= 1)
+    :lengthened => host.edit_disk(disk => disk.files[path].push('\n'))
   }
 }
 
@@ -248,8 +239,7 @@ test "whatever has become of a log, its run fails and names it, and is then left
     (ann, steps) = (sign_up("ann"), [100, 600, 900])
     (run, station, log) =
       (prepare_run(ann, steps), ["a", "b", "c"][number], log_with_step(steps[number]))
-    path = path_of(log)
-    main_host().edit_disk(disk => damage.apply(edit disk, path, log.size))
+    damage.apply(log)
 
     expect ann.post("{run}/start", "").status() == 202
     if is_restarted {
