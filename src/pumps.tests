@@ -11,7 +11,7 @@ with scenarios
 // A pump starts at the launcher, long before the pig leaves.
 fn early_pump() -> List<Logged> { line([2, 30], [40], [50]) }
 
-test "with neither field, a pump takes the pig's place, and the reply has nothing new" {
+test "with no launch or expected speed, a pump takes the pig's place, and the reply shows no doubt" {
   with_server(() => {
     run = replay(sign_up("ann"), early_pump(), [])
     expect run.json_at("report.passages")

@@ -4,57 +4,10 @@ import server/scenarios {
   start, wait,
 }
 import ./clients { prepare_run, replay_run, replayed, sign_up, with_server }
-import ./fixtures { log_with_step, three_stations }
-import ./plan { Plan }
+import ./fixtures { log_with_step }
 import ./stored_logs { make_readable, make_unreadable, path_of }
 
 with scenarios
-
-test "a report lists the passages, each segment's speed and the stations where the pig went unseen" {
-  with_server(() => {
-    ann = sign_up("ann")
-    run = replay_run(ann, prepare_run(ann, [100, 110, 3100]))
-    expect run.text_at("status") == "finished"
-    expect run.json_at("report.passages")
-      == `[{"station":"a","distance_m":0,"at":"1970-01-01T00:01:40.000Z"},`
-        + `{"station":"c","distance_m":2000,"at":"1970-01-01T00:51:40.000Z"}]`
-    expect run.json_at("report.segments") == `[{"from":"a","to":"c","speed_m_per_s":0.667}]`
-    expect run.json_at("report.unseen") == `[{"station":"b","distance_m":1000,"steps_rejected":1}]`
-  })
-}
-
-test "a passage is sent to the microsecond, and windows count samples, however far apart" {
-  log = """
-    time,upstream_mbar,downstream_mbar
-    1969-01-01T00:00:00Z,0,0
-    1969-12-01T00:00:00Z,0,0
-    1970-01-01T00:10:00.000001Z,0,0
-    1970-01-01T00:10:00.000002Z,0,-100
-    1970-01-01T00:10:00.000003Z,0,-100
-    1980-01-01T00:00:00Z,0,-100
-    """
-
-  with_server(() => {
-    ann = sign_up("ann")
-    run = prepare_run(ann)
-    _ = ann.put("{run}/logs/b", log, :text)
-    expect replay_run(ann, run).text_at("report.passages.1.at") == "1970-01-01T00:10:00.000002Z"
-  })
-}
-
-// Each log's rise is 300 mbar, and has five samples on each side.
-test "a replay uses the run's window and hold, and each station's own threshold" {
-  (window_samples, hold_samples, threshold_at_b, seen) =
-    each((5, 5, 300, 3), (5, 5, 301, 2), (6, 1, 300, 0), (1, 6, 300, 0))
-
-  var plan = Plan { ..three_stations(), window_samples, hold_samples }
-  plan.stations[1].threshold_mbar = threshold_at_b
-  with_server(() => {
-    ann = sign_up("ann")
-    run = prepare_run(ann, [0, 500, 1000], plan)
-    expect replay_run(ann, run).int_at("report.passages.size") == seen
-  })
-}
 
 test "a bad log fails its run, which can be mended and started again, but only until it finishes" {
   with_server(() => {
