@@ -96,6 +96,15 @@ test "a bad row is refused with its line" {
   expect problem_in("{header}{row}\n").ends_with(", on line 2")
 }
 
+test "a pressure is within 10,000,000 mbar either way" {
+  sign = each(1, -1)
+  (edge, past) = (sign * 10_000_000, sign * 10_000_001)
+  expect parse("{header}2027-01-07T06:00:00Z,{edge},{-edge}\n")[0].differential == 2 * edge
+  for cells in ["{past},0", "0,{past}"] {
+    expect problem_in("{header}2027-01-07T06:00:00Z,{cells}\n").ends_with(", on line 2")
+  }
+}
+
 test "a time is refused if a report couldn't write it in RFC 3339, which has four digits for a year" {
   (outside, inside) = each(
     ("0000-01-01T00:59:59+01:00", "0000-01-01T01:00:00+01:00"),

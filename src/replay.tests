@@ -1,10 +1,10 @@
-// What a report has, and what it says of a rise that's noisy or that closely follows another, of a
-// dip and of a leap second.
+// What a report has, and what it says of awkward logs: a rise that's noisy, slow or close behind
+// another, a gap, a dip, a leap second and an unusual header.
 import json
 import server/scenarios { Reply }
 import ./clients { create_run_with, prepare_run, replay_run, sign_up, with_server }
 import ./fixtures { log_of_levels, log_of_rows, six_oclock, three_stations }
-import ./plan { Metres, SampleCount, SpeedBounds }
+import ./plan { Metres, SampleCount, SecondsAhead, SpeedBounds }
 
 with scenarios
 
@@ -64,6 +64,7 @@ fn replay_logs(
   logs: [(StationName, Metres, Text)],
   window_samples: SampleCount = 4,
   hold_samples: SampleCount = 1,
+  clock_ahead_s: SecondsAhead? = none,
 ) -> Reply {
   plan = Plan {
     title: "north line",
@@ -74,6 +75,7 @@ fn replay_logs(
       name,
       distance_m,
       threshold_mbar: 100,
+      clock_ahead_s,
     }),
   }
 
@@ -143,6 +145,35 @@ test "a rise in the first window doesn't hide one that comes well after it" {
   })
 }
 
+test "a noisy rise in the first window can be reported late" {
+  with_server(() => {
+    run = replay_logs([("launcher", 0, log_of_stretches([(0, 2), (300, 1), (200, 1), (300, 10)]))])
+    expect run.text_at("report.passages.0.at") == "2027-01-07T06:00:40.000Z"
+  })
+}
+
+test "a slow rise is no step, unless the window is long enough for it" {
+  window_samples: SampleCount = each(4, 60)
+  levels = List.filled(60, 0) + List.filled_by(10, i => 30 * (i + 1)) + List.filled(60, 300)
+  log = log_of_levels(six_oclock(), levels, downstream_mbar: 0)
+  with_server(() => {
+    run = replay_logs([("launcher", 0, log)], window_samples)
+    if window_samples == 4 {
+      expect run.int_at("report.unseen.0.steps_rejected") == 0
+    } else {
+      expect run.text_at("report.passages.0.at") == "2027-01-07T06:10:30.000Z"
+    }
+  })
+}
+
+test "a step across a gap in a log has the time when logging resumed" {
+  log = log_of_rows(["2027-01-07T06:01:10Z,0,0", "2027-01-07T09:01:20Z,300,0"])
+  with_server(() => {
+    run = replay_logs([("launcher", 0, log)], window_samples: 1)
+    expect run.text_at("report.passages.0.at") == "2027-01-07T09:01:20.000Z"
+  })
+}
+
 // Returns the time of a lone station's passage with a hold of 3, or none if it has no step at all.
 fn passage_in(stretches: [(Int, Size)]) -> Text? {
   run = replay_logs([("launcher", 0, log_of_stretches(stretches))], hold_samples: 3)
@@ -178,11 +209,15 @@ test "a rise has to be the threshold above more than half of the window before i
   })
 }
 
-fn replay_leap(levels: Str, leap: Str = "2016-12-31T23:59:60Z") -> Reply {
+fn replay_leap(
+  levels: Str,
+  leap: Str = "2016-12-31T23:59:60Z",
+  clock_ahead_s: SecondsAhead? = none,
+) -> Reply {
   times = ["2016-12-31T23:59:58Z", "2016-12-31T23:59:59Z", leap, "2017-01-01T00:00:00Z"]
   upstream = levels.words().list()
   log = log_of_rows(List.filled_by(times.size, i => "{times[i]},{upstream[i]},0"))
-  replay_logs([("launcher", 0, log)], window_samples: 1)
+  replay_logs([("launcher", 0, log)], window_samples: 1, clock_ahead_s: clock_ahead_s)
 }
 
 test "a rise next to a leap second is reported at an ordinary one" {
@@ -201,4 +236,37 @@ test "a leap second's row has to be valid, and counts as a line" {
   with_server(
     () => expect replay_leap(levels).text_at("problem").ends_with("whole number, on line {line}.")
   )
+}
+
+test "a leap second's row is left out by its logged time, before the clock is corrected" {
+  with_server(() => {
+    run = replay_leap("0 0 300 300", clock_ahead_s: 120)
+    expect run.text_at("report.passages.0.at") == "2016-12-31T23:58:00.000Z"
+  })
+}
+
+test "a rise that's only in a leap second is unseen, even if the clock is off" {
+  with_server(() => {
+    expect replay_leap("0 0 300 0", clock_ahead_s: 120).int_at("report.unseen.size") == 1
+  })
+}
+
+// Replays a log that's just a header, with these columns after the usual three.
+fn replay_header(more_columns: Str) -> Reply {
+  replay_logs([("launcher", 0, "time,upstream_mbar,downstream_mbar{more_columns}\n")])
+}
+
+fn named_columns(count: Size) -> Text { List.filled_by(count, i => ",c{i}").join("") }
+
+test "a log may have 1,000 columns, and several with no name" {
+  more_columns = each(named_columns(997), ",,")
+  with_server(() => {
+    expect replay_header(more_columns).text_at("report.unseen.0.station") == "launcher"
+  })
+}
+
+test "a log with 1,001 columns, or two of the same name, fails on its first line" {
+  (more_columns, trouble) =
+    each((named_columns(998), "too many cells, on line 1 ("), (",note,note", ", on line 1."))
+  with_server(() => expect replay_header(more_columns).text_at("problem").contains(trouble))
 }

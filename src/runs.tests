@@ -32,6 +32,34 @@ test "a run needs an operator and a sound plan" {
   })
 }
 
+// A plan of one station, in JSON, with this value in place of the field's usual one.
+fn plan_with(field: Str, value: Str) -> Text {
+  usual = `{"title":"t","speed_m_per_s":{"min":1,"max":4},"window_samples":4,"hold_samples":1,`
+    + `"stations":[{"name":"a","distance_m":0,"threshold_mbar":100,"clock_ahead_s":0}]}`
+  (before, rest) = usual.cut_text("\"{field}\":")
+  (_, after) = (rest else panic("the plan has that field")).cut(',')
+  "{before}\"{field}\":{value},{after else panic("it isn't the last field")}"
+}
+
+test "a plan's field may be at its limit, and one past that is refused by name" {
+  with_server(() => {
+    (ann, title, name) = (sign_up("ann"), "é".repeat(100), "n".repeat(64))
+    for (field, largest, too_large) in [
+      ("title", json.quote(title), json.quote("{title}x")),
+      ("window_samples", "1000", "1001"),
+      ("hold_samples", "1000", "1001"),
+      ("name", json.quote(name), json.quote("{name}n")),
+      ("distance_m", "20000000", "20000001"),
+      ("threshold_mbar", "10000000", "10000001"),
+    ] {
+      expect ann.post("/runs", plan_with(field, largest)).status() == 201
+      refused = ann.post("/runs", plan_with(field, too_large))
+      expect refused.status() == 400 and refused.text_at("field").ends_with(field)
+      expect refused.text_at("message").contains(field)
+    }
+  })
+}
+
 test "runs are listed newest first, a page at a time" {
   with_server(() => {
     ann = sign_up("ann")
@@ -41,6 +69,22 @@ test "runs are listed newest first, a page at a time" {
     ids = [first.text_at("runs.0.id"), first.text_at("runs.1.id"), second.text_at("runs.0.id")]
     expect ids.map(id => "/runs/{id}") == runs.reversed()
     expect second.json_at("next") == "null"
+  })
+}
+
+test "a page has 50 runs, unless it's given a limit of 1 to 200" {
+  with_server(() => {
+    ann = sign_up("ann")
+    runs = List.filled_by(51, _ => create_run(ann))
+    first = ann.get("/runs")
+    expect first.int_at("runs.size") == 50
+
+    last = ann.get("/runs?from={first.text_at("next")}")
+    expect last.int_at("runs.size") == 1 and "/runs/{last.text_at("runs.0.id")}" == runs[0]
+    expect last.json_at("next") == "null"
+
+    expect ann.get("/runs?limit=200").int_at("runs.size") == 51
+    for limit in [0, 201] { expect ann.get("/runs?limit={limit}").status() == 400 }
   })
 }
 
