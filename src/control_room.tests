@@ -104,6 +104,27 @@ test "an operator who takes a deleted control room's name isn't made the control
   })
 }
 
+test "a former control room's name stays taken, and a deleted one is made again at the next start" {
+  scenarios.run(main.main, autostart: false, () => {
+    start_as("control", first)
+    run = create_run(sign_up("bob"))
+    start_as("desk", first)
+    expect try_sign_up("control").status() == 409
+
+    desk = log_in("desk", first)
+    expect desk.delete("/me").status() == 204
+    start_as("desk", first)
+    expect desk.get(run).status() == 401 and log_in("desk", first).get(run).status() == 200
+  })
+}
+
+test "a 21st login ends the first one's token, and no other" {
+  with_control_room((_, run) => {
+    statuses = List.filled_by(21, _ => log_in("control", first)).map(it => it.get(run).status())
+    expect statuses == [401] + List.filled(20, 200)
+  })
+}
+
 test "a password is taken as it's written, and is never printed or saved" {
   password = " tabs\tand spaces "
   with_control_room((_, run) => {

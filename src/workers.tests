@@ -165,6 +165,39 @@ test "a run whose log has been lost from the disk fails, and finishes once it's 
   })
 }
 
+test "an operator's four runs that are being retried hold up their fifth, and nobody else's" {
+  with_server(() => {
+    (ann, bob) = (sign_up("ann"), sign_up("bob"))
+    lost = List.filled_by(4, i => prepare_run(ann, [100, 601 + i, 900]))
+    for i in 0..4 { remove_file(path_of(log_with_step(601 + i))) }
+    (fifth, bobs) = (prepare_run(ann), prepare_run(bob))
+    for run in lost + [fifth] { expect ann.post("{run}/start", "").status() == 202 }
+    expect bob.post("{bobs}/start", "").status() == 202
+
+    wait(10s)
+    expect bob.get(bobs).text_at("status") == "finished" and count_queued(ann) == 5
+    for run in lost {
+      expect replayed(ann, run).text_at("problem").contains("Upload it again")
+    }
+
+    expect replayed(ann, fifth).text_at("status") == "finished"
+  })
+}
+
+test "a run gives up after 30 more tries, a second apart, and gets as many when it's started again" {
+  with_server(() => {
+    ann = sign_up("ann")
+    run = prepare_run(ann)
+    make_unreadable()
+    for _ in 0..2 {
+      (since, began) = (checkpoint(), Clock.monotonic())
+      expect replay_run(ann, run).text_at("status") == "failed"
+      expect since.log_lines().count(line => line.contains("couldn't replay run")) == 31
+      expect Clock.monotonic() - began >= 31s
+    }
+  })
+}
+
 // What can happen to a file, and not pass by itself.
 type Damage = lost | unreadable | cut_short(Percent) | bit_flipped(Percent) | lengthened
 type Percent = Int where 0 <= it < 100
