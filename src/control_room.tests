@@ -183,6 +183,32 @@ test "the first start after an upgrade leaves one of the control rooms that were
   })
 }
 
+test "a name with no password adds nobody, and stops a server that has no accounts" {
+  scenarios.run(main.main, autostart: false, () => {
+    ended = run_command("CONTROL_ROOM_NAME=control DATA=data")
+    expect ended.exit_code == 2 and ended.stderr.contains("CONTROL_ROOM_PASSWORD: it isn't set")
+
+    start([])
+    _ = sign_up("ann")
+    since = checkpoint()
+    start(["CONTROL_ROOM_NAME=control"])
+    expect since.was_logged("CONTROL_ROOM_PASSWORD: it isn't set")
+    expect try_sign_up("control").status() == 200
+  })
+}
+
+test "a name that an earlier version used needs no password, even once there are no accounts" {
+  scenarios.run(main.main, autostart: false, other_programs: _ => earlier_version(), () => {
+    given = "CONTROL_ROOM_NAME=control CONTROL_ROOM_PASSWORD='{first}' DATA=data"
+    expect run_command(given, program: "earlier").exit_code == 0
+    start(["CONTROL_ROOM_NAME=control"])
+    expect log_in("control", first).delete("/me").status() == 204
+
+    start([])
+    expect try_log_in("control", first).status() == 401
+  })
+}
+
 type Name = control | desk | night
 type PasswordNumber = Int where 0 <= it < 2
 type Event = started(Name, PasswordNumber) | started_unset | refused | left
