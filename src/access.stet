@@ -6,6 +6,7 @@ import sha256
 import server/http
 import server/private_rows { Private }
 import server/saved_state { Operator, Tx }
+import ./secret_setting
 import ./state { control_room_audience, Run, State }
 
 pub const control_room_role = 1
@@ -16,17 +17,14 @@ pub type Joining = open | needs_code(Secret)
 const min_join_code_chars = 16
 
 pub fn joining_from_settings() -> Joining {
-  // `settings` takes an empty variable for one that isn't set, which would let anyone join.
-  if not Env.names().has("JOIN_CODE") { return :open }
-  if settings.secret("JOIN_CODE") is some(code)
-      and code.expose().char_count() >= min_join_code_chars {
-    return :needs_code(code)
+  match secret_setting.read("JOIN_CODE") {
+    :unset => :open
+    :given(code) if code.expose().char_count() >= min_join_code_chars => :needs_code(code)
+    :given(_) | :empty => fail settings.invalid(
+      "JOIN_CODE",
+      "must have at least {min_join_code_chars} characters, or be unset",
+    )
   }
-
-  fail settings.invalid(
-    "JOIN_CODE",
-    "must have at least {min_join_code_chars} characters, or be unset",
-  )
 }
 
 // Gives 403 unless this request may make an account.
