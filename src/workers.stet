@@ -3,23 +3,14 @@
 // The store says which runs are queued, and the work queue only decides whose turn it is. Each
 // operator's oldest queued runs have a task apiece, which hands its run to the queue until it has
 // ended. If that task is stopped, or the server is, the run is found in the store again.
-import error
 import runtime
 import system
 import tasks
 import server/http
-import server/rules
-import server/saved_state { Operator }
 import server/work_queue
-import ./access
-import ./pressure_log { BadLog }
-import ./replay { UnreadLog }
-import ./state { database, Run, State, Status }
-import ./survey { TooManySteps }
-import ./tries { Tries }
-
-// One start of a run. If the run's status has changed since, the job has nothing to do.
-pub data Job { run_id: Text, owner: Text, status_id: Text }
+import ./job { Job }
+import ./state { database, State }
+import ./tries
 
 pub locked port Replays = work_queue.Queue<Job, ()>
 
@@ -38,7 +29,9 @@ pub fn add_tasks(edit router: http.Router<Text>) {
     tasks.workers(
       max_tasks: worker_count,
       () => tasks.Next.ok(()),
-      _ => { work_queue.worker(Replays, job => work(server, job)) },
+      _ => {
+        work_queue.worker(Replays, job => tries.make_one(server, job))
+      },
     )
   })
 }
@@ -92,6 +85,7 @@ fn oldest_jobs(state: State) -> List<Job> {
   jobs.sorted_by(job => job.status_id)
 }
 
+// Hands the job to the queue until a try succeeds. tries.stet decides when its run gives up.
 fn see_through(duty: Duty) {
   runtime.set_tenant(duty.tenant)
   loop {
@@ -104,74 +98,6 @@ fn see_through(duty: Duty) {
       continue
     }
 
-    return Tries.forget(duty.job.status_id)
+    return
   }
-}
-
-// Makes one try, and fails unless the run has ended.
-fn work(server: Operator, job: Job) {
-  run = waiting_run(database.state(), server, job) else return
-  if Tries.begin(job.status_id) is some(problem) {
-    return save(server, job, run.with_status(:failed(problem)))
-  }
-
-  replayed = run.with_status(status_after_replay(job, run))
-  save(server, job, replayed) catch e {
-    // The run waits for as long as the disk is full or failing.
-    if e.cause is not :no_memory { Tries.take_back(job.status_id) }
-    fail e
-  }
-}
-
-// Returns none if the run has been deleted, or this start of it has already been dealt with.
-fn waiting_run(state: State, server: Operator, job: Job) -> Run? {
-  stored = try state.runs.get(job.run_id)
-  run = try access.run_for_worker(server, stored)
-  is_waiting =
-    stored.owner == job.owner and run.status is :queued and run.status_id == job.status_id
-  if is_waiting { run } else { none }
-}
-
-// Fails if the job should be tried again. Any other trouble, even a panic, fails
-// the run, so that it doesn't stay queued for good.
-fn status_after_replay(job: Job, run: Run) -> Status {
-  proved require run.has_every_log()
-  claim if succeeds { result is :finished(_) | :failed(_) }
-  claim if succeeds and result is :finished(track) { track.is_for(run.plan) }
-
-  :finished(tasks.isolated(() => replay.replay(run))) catch e {
-    if e is BadLog { problem } { return :failed(problem) }
-    if e is TooManySteps(too_many) { return :failed(too_many.problem()) }
-    Log.line("couldn't replay run {job.run_id}: {e}")
-    problem: Text = match e {
-      tasks.StopReport { reason: :memory, .. } => tries.short_of_memory
-      UnreadLog { cause, .. } if cause.cause is :no_memory => tries.short_of_memory
-      UnreadLog { station, .. } =>
-        "The server couldn't read its copy of the log of {station}. Upload it again."
-      else => "The server couldn't replay this run. Start it again."
-    }
-
-    may_pass = e is UnreadLog(_)
-      | tasks.StopReport { reason: :memory, .. }
-      | error.Error { status: 503, .. }
-    if not (may_pass or tasks.is_canceled()) { return :failed(problem) }
-    Tries.blame(job.status_id, problem)
-    fail error.new(503, "its replay was interrupted")
-  }
-}
-
-fn save(server: Operator, job: Job, replayed: Run) {
-  database.change(rules.no_caller(), (state, tx) => {
-    run = waiting_run(state, server, job) else return
-    if run.plan != replayed.plan or run.logs != replayed.logs {
-      panic("a queued run keeps its plan and its logs")
-    }
-
-    if replayed.status is :draft | :queued { panic("a replay ends its run") }
-
-    // A run that an earlier version queued has no `room_to_fail`.
-    if replayed.status is :failed(_) { tx.allow_when_full() }
-    tx.act_for(server, job.owner)
-    state.save_status(edit tx, job.run_id, replayed)
-  })
 }
