@@ -3,13 +3,15 @@ import cores
 import error
 import server/attachments
 import server/blobs
+import ./choosing/best_fit { Findings }
+import ./choosing/first_fit
+import ./choosing/steps { ask }
 import ./clock
 import ./detector { Detector, Sample }
 import ./plan { MetresPerSecond, Plan, Station, StationName }
 import ./pressure_log { BadLog }
 import ./reach { is_in_reach }
 import ./state { database, Run }
-import ./survey { Findings }
 import ./track { Track }
 
 // The server couldn't read its copy of a log. The cause doesn't say whether that will pass, since a
@@ -91,8 +93,8 @@ pub fn replay(run: Run) -> Track {
   claim before read_steps(from, station) { from.logs.has(station.name) }
   claim if succeeds { result.is_for(run.plan) }
 
-  // `follow` and `gather` are given nothing else. The claims below rest on this one.
-  claim not any track.ask(station, _) returned steps { not are_steps_in_log(steps, run, station) }
+  // `first_fit.choose` and `gather` are given nothing else. The claims below rest on this one.
+  claim not any ask(station, _) returned steps { not are_steps_in_log(steps, run, station) }
 
   // With no expected speed, each station's passage is the first step in its own log that's in reach
   // and fits, and it's unseen if none does.
@@ -101,7 +103,12 @@ pub fn replay(run: Run) -> Track {
       any read_file(file) returned log {
         run.logs.get(station.name) == file
           and pressure_log.parse(log) returns samples
-          and result.accounts_for(run.plan.launch, station, true_steps(run.plan, station, samples))
+          and first_fit.accounts_for(
+            result,
+            run.plan.launch,
+            station,
+            true_steps(run.plan, station, samples),
+          )
       }
     }
   }
@@ -109,9 +116,9 @@ pub fn replay(run: Run) -> Track {
   // With one, it's the best choice among the steps in reach in all the stations' logs.
   claim if succeeds and run.plan.expected_speed_m_per_s is some(speed) {
     any gather(_) returned findings {
-      survey.covers(findings, run.plan)
+      best_fit.covers(findings, run.plan)
         and (every found in findings { are_findings_in_log(found, run) })
-        and survey.is_best_choice(result, findings, speed)
+        and best_fit.is_best_choice(result, findings, speed)
     }
   }
 
@@ -161,10 +168,10 @@ pub fn replay(run: Run) -> Track {
   claim if fails BadLog(_) { has_bad_log(run) }
 
   speed = run.plan.expected_speed_m_per_s else {
-    followed = track.follow(run.plan, station => read_steps(run, station))
+    followed = first_fit.choose(run.plan, station => read_steps(run, station))
 
     // Each passage is one of the steps that were asked for, and all of those are in the years.
-    prove not any track.ask(_, _) returned steps { not steps.all(time => clock.is_in_years(time)) }
+    prove not any ask(_, _) returned steps { not steps.all(time => clock.is_in_years(time)) }
 
     // Without this step, the claim about the years needs the longer search.
     prove every passage in followed.passages { clock.is_in_years(passage.at) }
@@ -185,9 +192,9 @@ pub fn replay(run: Run) -> Track {
 
 // The search can take a while, so it goes to a helper thread, as the reading of a log does.
 fn choose(findings: List<Findings>, plan: Plan, speed: MetresPerSecond) -> Track {
-  proved require survey.covers(findings, plan)
+  proved require best_fit.covers(findings, plan)
   claim if succeeds {
-    result.is_for(plan) and survey.is_best_choice(result, findings, speed)
+    result.is_for(plan) and best_fit.is_best_choice(result, findings, speed)
   }
 
   claim if succeeds {
@@ -196,12 +203,12 @@ fn choose(findings: List<Findings>, plan: Plan, speed: MetresPerSecond) -> Track
     }
   }
 
-  cores.compute(() => survey.choose(findings, plan, speed)) else fail error.new(503, "canceled")
+  cores.compute(() => best_fit.choose(findings, plan, speed)) else fail error.new(503, "canceled")
 }
 
 fn gather(run: Run) -> List<Findings> {
-  claim not any track.ask(station, _) returned steps { not are_steps_in_log(steps, run, station) }
-  claim if succeeds { survey.covers(result, run.plan) }
+  claim not any ask(station, _) returned steps { not are_steps_in_log(steps, run, station) }
+  claim if succeeds { best_fit.covers(result, run.plan) }
   claim if succeeds {
     every found in result { are_findings_in_log(found, run) }
   }
@@ -226,7 +233,7 @@ fn gather(run: Run) -> List<Findings> {
 
   claim if fails BadLog(_) { has_bad_log(run) }
 
-  survey.gather(run.plan, station => read_steps(run, station))
+  best_fit.gather(run.plan, station => read_steps(run, station))
 }
 
 fn read_steps(run: Run, station: Station) -> List<Moment> {

@@ -1,5 +1,6 @@
 // These tests break each rule in `State.rules` on purpose. The routes never do, so nothing else
 // would notice if a rule were weakened or removed.
+import ./choosing/first_fit
 import ./fixtures { three_stations }
 
 fn new_run() -> Run { Run { plan: three_stations() } }
@@ -48,7 +49,7 @@ fn run_that_is(status: Status, log: Str = "") -> Run {
 }
 
 fn finished_with(steps: [Moment]) -> Run {
-  run_that_is(:finished(track.follow(three_stations(), _ => steps)))
+  run_that_is(:finished(first_fit.choose(three_stations(), _ => steps)))
 }
 
 test "a queued run keeps its plan and its logs" {

@@ -7,11 +7,11 @@
 import error
 import tasks
 import server/saved_state { Operator }
+import ./choosing/best_fit { TooManySteps }
 import ./job { Job }
 import ./pressure_log { BadLog }
 import ./replay { UnreadLog }
 import ./state { database, Run, Status }
-import ./survey { TooManySteps }
 
 // Trouble that comes back this many times, a second or more apart, isn't going to pass.
 const max_retries = 30

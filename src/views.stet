@@ -5,8 +5,9 @@ import server/members { Members }
 import server/private_rows { Private }
 import ./access { Viewer }
 import ./plan { MetresPerSecond, Plan, StationName }
+import ./segments { is_speed_between, Segment, segments_of }
 import ./state { Run, Status }
-import ./track { is_speed_between, Passage, Segment, Track, Unseen }
+import ./track { Passage, Track, Unseen }
 
 // A run as it is in a list.
 pub data RunSummary is Json {
@@ -71,7 +72,7 @@ fn report_of(track: Track) -> Report {
       doubtful: doubt?.is_doubtful,
       other_times: doubt?.other_times,
     }),
-    segments: track.segments()
+    segments: segments_of(track)
       .map((Segment { from, to, speed }) => SegmentView { from, to, speed_m_per_s: speed }),
     unseen: track.unseen.map((Unseen { station, distance_m, steps_rejected }) => UnseenView {
       station,

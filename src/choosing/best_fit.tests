@@ -1,7 +1,7 @@
 import time { Timestamp }
-import ./fixtures { three_stations }
-import ./plan { Launch }
-import ./pressure_log { BadLog }
+import ../fixtures { three_stations }
+import ../plan { Launch }
+import ../pressure_log { BadLog }
 
 // Gathers this many steps at the stations a, b and c, which are listed farthest first. A station
 // with no count has a log that can't be read.

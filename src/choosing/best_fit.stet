@@ -1,11 +1,13 @@
-// Makes the report of a run that has an expected speed. No passage can be chosen until every
-// station's steps are known, so they're gathered first.
-part proofs/survey
+// One of the two ways of choosing passages, which is for a run that has an expected speed. It takes
+// the best of all the tracks, so every station's steps are first gathered into a survey.
+// first_fit.stet has the other way.
+part proofs/best_fit
 
-import ./plan { MetresPerSecond, Plan, SpeedBounds, Station }
-import ./reach { can_reach, is_in_reach }
+import ../plan { MetresPerSecond, Plan, SpeedBounds, Station }
+import ../reach { can_reach, is_in_reach }
+import ../track { Passage, passage_at, Track, Unseen }
 import ./search
-import ./track { ask, Passage, passage_at, Track, Unseen }
+import ./steps { ask }
 
 // What one station's log has. `step_count` includes the steps that are out of reach.
 pub data Findings { station: Station, step_count: Size, in_reach: List<Moment> }
@@ -48,8 +50,8 @@ pub fn TooManySteps.problem(self) -> Text {
     + "This one has more, and {@station} has the most, with {@count.with_commas()}."
 }
 
-// Returns each station's findings, in order of distance. `steps_at` returns the times of one
-// station's steps, earliest first, and any failure of its comes ahead of TooManySteps.
+// Returns each station's findings, in order of distance. It asks `steps_at` for each one's steps,
+// and any failure of that comes ahead of TooManySteps.
 pub fn gather<E>(plan: Plan, steps_at: fn(Station) -> List<Moment> fails E) -> List<Findings>
     fails E | TooManySteps {
   claim if succeeds { covers(result, plan) }

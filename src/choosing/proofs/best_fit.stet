@@ -1,5 +1,5 @@
 // Why the passages and the unseen stations add up to the whole line.
-part of survey
+part of best_fit
 
 proof fn one_station_for_each_passage(
   survey: [Findings],

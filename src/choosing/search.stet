@@ -5,8 +5,8 @@
 // that's later in the list.
 part proofs/search
 
-import ./plan { MetresPerSecond, SpeedBounds }
-import ./track { can_follow, Doubt, is_plausible, micros_between, nanometres_between, Passage }
+import ../plan { MetresPerSecond, SpeedBounds }
+import ../track { can_follow, Doubt, is_plausible, micros_between, nanometres_between, Passage }
 
 pub spec fn are_nearest_first(steps: [Passage]) -> Bool {
   every j in 0..steps.size {

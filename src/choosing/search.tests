@@ -1,5 +1,5 @@
 import random
-import ./plan { Metres }
+import ../plan { Metres }
 
 fn step(distance_m: Metres, at: Moment) -> Passage {
   Passage { station: "s{distance_m}", distance_m, at }
