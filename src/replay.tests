@@ -4,7 +4,7 @@ import json
 import server/scenarios { Reply }
 import ./clients { create_run_with, prepare_run, replay_run, sign_up, with_server }
 import ./fixtures { log_of_levels, log_of_rows, six_oclock, three_stations }
-import ./plan { Metres, SampleCount, SecondsAhead, SpeedBounds }
+import ./plan { Metres, Plan, SampleCount, SecondsAhead, SpeedBounds, Station, StationName }
 
 with scenarios
 

@@ -10,8 +10,9 @@ import server/saved_state { Operator }
 import ./choosing/best_fit { TooManySteps }
 import ./job { Job }
 import ./pressure_log { BadLog }
-import ./replay { UnreadLog }
+import ./replay
 import ./state { database, Run, Status }
+import ./station_log { UnreadLog }
 
 // Trouble that comes back this many times, a second or more apart, isn't going to pass.
 const max_retries = 30
