@@ -3,10 +3,10 @@
 // minutes. README.md says how to run this.
 import exec
 import json { Json }
-import settings
 import tasks
 import time
 import web
+import ../test/built_server { join, Run, upload }
 
 fn large_log() -> Text {
   first = time.parse("2027-01-07T06:00:00Z") else panic("that's a time")
@@ -19,48 +19,18 @@ fn large_log() -> Text {
 }
 
 fn plan(station_count: Size) -> Text {
-  stations = List.filled_by(station_count, i => {
-    json.object()
-      .put("name", "s{i}")
-      .put("distance_m", 1200 * i)
-      .put("threshold_mbar", 100)
-      .finish()
-  })
-
-  `{"title":"large","speed_m_per_s":{"min":1,"max":4},"window_samples":4,"hold_samples":1,`
-    + "\"stations\":[{stations.join(",")}]}"
+  members = `"title":"large","speed_m_per_s":{"min":1,"max":4},"window_samples":4,"hold_samples":1`
+  built_server.plan_of(members, station_count, 1200)
 }
 
-data Joined is Json { token: Text }
-data Run is Json { id: Text, status: Text, problem: Text = "" }
 data Results is Json { runs: List<Run> }
 
-fn join(name: Str) -> web.Client {
-  url = settings.url("URL") else panic("URL isn't set")
-  var api = web.Client { site: web.site(url), timeout: 2m }
-  login = json.object().put("name", name).put("password", "a long password").finish()
-  api.auth = web.bearer_from_secret(api.post_json<Joined>("/join", login).token, url)
-  api
-}
-
 fn main() {
-  program = settings.program("PROGRAM") else panic("PROGRAM isn't set")
-  options = exec.Start {
-    output: :pipe,
-    overrides: exec.any_environment(),
-    settings: [exec.EnvVar { name: "STET_MEMORY", value: "64M" }],
-  }
-
-  :started(server) = exec.start(program, options) else panic("the server didn't start")
-  if Exec.stream(server, :output)?.next() is none { panic("the server didn't start") }
-
+  server = built_server.start([exec.EnvVar { name: "STET_MEMORY", value: "64M" }])
   (ann, bob, log) = (join("ann"), join("bob"), large_log())
   ids = List.filled_by(8, _ => ann.post_json<Run>("/runs", plan(2)).id)
   for id in ids {
-    for station in 0..2 {
-      request = web.Request { method: "PUT", body: :bytes("text/csv", log) }
-      _ = ann.request("/runs/{id}/logs/s{station}", request)
-    }
+    for station in 0..2 { upload(ann, id, station, log) }
   }
 
   // Any request may be refused while memory is short.
@@ -87,5 +57,5 @@ fn main() {
     panic("a run failed without saying that memory was short")
   }
 
-  if exec.stop(server, :term, 10s) is not :exited(0) { panic("the server didn't stop cleanly") }
+  built_server.stop(server)
 }

@@ -2,12 +2,11 @@
 // of the largest size. A log of one byte more is refused. The server is killed during the replay,
 // and has to finish it anyway.
 import exec
-import json { Json }
-import settings
 import streams
 import tasks
 import time
 import web
+import ./built_server { Run, try_upload, upload }
 
 const station_count = 200
 const largest_log = 32 << 20
@@ -46,31 +45,9 @@ fn with_step(take log: Text, station: Int, size: Int) -> Text {
 }
 
 fn plan() -> Text {
-  stations = List.filled_by(station_count, i => {
-    json.object()
-      .put("name", "s{i}")
-      .put("distance_m", 1000 * i)
-      .put("threshold_mbar", 100)
-      .put("clock_ahead_s", clock_ahead_s(i))
-      .finish()
-  })
-
-  `{"title":"largest","speed_m_per_s":{"min":1,"max":3},"window_samples":1000,"hold_samples":1000,`
-    + "\"stations\":[{stations.join(",")}]}"
-}
-
-// Starts the server, and waits until it says that it's ready.
-fn start() -> exec.Child {
-  program = settings.program("PROGRAM") else panic("PROGRAM isn't set")
-  options = exec.Start { output: :pipe, overrides: exec.any_environment() }
-  :started(server) = exec.start(program, options) else panic("the server didn't start")
-  if Exec.stream(server, :output)?.next() is none { panic("the server didn't start") }
-  server
-}
-
-fn upload(api: web.Client, id: Str, station: Int, log: Str) -> Int? {
-  request = web.Request { method: "PUT", body: :bytes("text/csv", log) }
-  api.send("/runs/{id}/logs/s{station}", request).status()
+  members = `"title":"largest","speed_m_per_s":{"min":1,"max":3},`
+    + `"window_samples":1000,"hold_samples":1000`
+  built_server.plan_of(members, station_count, 1000, List.filled_by(station_count, clock_ahead_s))
 }
 
 // Sends no content-length, so the server only finds out the size as it reads.
@@ -86,52 +63,39 @@ fn upload_chunked(api: web.Client, id: Str, station: Int, log: Str) -> Int? {
     .status()
 }
 
-data Joined is Json { token: Text }
-data Run is Json { id: Text, status: Text, report: Report? }
-data Report { passages: List<Passage> }
-data Passage { at: Moment }
-
 fn main() {
-  url = settings.url("URL") else panic("URL isn't set")
-  var api = web.Client { site: web.site(url), timeout: 2m }, server = start()
-  token = api.post_json<Joined>("/join", `{"name":"ann","password":"a long password"}`).token
-  api.auth = web.bearer_from_secret(copy token, url)
-  var run = api.post_json<Run>("/runs", plan())
+  var server = built_server.start()
+  api = built_server.join("ann")
+  run = api.post_json<Run>("/runs", plan())
 
   (largest, quiet) = (with_step(quiet_log(largest_log), 0, largest_log), quiet_log(other_logs))
-  if upload(api, run.id, 0, largest) != 204 { panic("the largest log was refused") }
+  upload(api, run.id, 0, largest)
   if upload_chunked(api, run.id, 0, largest) != 204 {
     panic("the largest log was refused in chunks")
   }
 
   // This has a bad last row, so the replay would fail if it took the other log's place.
   too_large = largest + "x"
-  if upload(api, run.id, 0, too_large) != 413 { panic("a log went over 32 MiB") }
+  if try_upload(api, run.id, 0, too_large) != 413 { panic("a log went over 32 MiB") }
   if upload_chunked(api, run.id, 0, too_large) != 413 { panic("a log went over 32 MiB in chunks") }
 
   for station in 1..station_count {
-    log = with_step(quiet, station, other_logs)
-    if upload(api, run.id, station, log) != 204 { panic("a log was refused") }
+    upload(api, run.id, station, with_step(quiet, station, other_logs))
   }
 
-  if upload(api, run.id, 1, largest) != 409 { panic("the run went over 1 GiB") }
+  if try_upload(api, run.id, 1, largest) != 409 { panic("the run went over 1 GiB") }
 
   _ = api.post("/runs/{run.id}/start", :empty)
   _ = tasks.sleep(200ms)
   _ = exec.stop(server, :kill, 0s)
-  server = start()
+  server = built_server.start()
 
-  deadline = Clock.monotonic() + 3m
-  while run.status is "draft" | "queued" and Clock.monotonic() < deadline {
-    _ = tasks.sleep(200ms)
-    run = api.get_json<Run>("/runs/{run.id}")
-  }
-
-  report = run.report else panic("the run has no report")
+  report =
+    built_server.report_by(Clock.monotonic() + 3m, api, run.id) else panic("the run has no report")
   if report.passages.map(passage => passage.at.seconds())
       != List.filled_by(station_count, passage_second) {
     panic("the passages are wrong")
   }
 
-  if exec.stop(server, :term, 10s) is not :exited(0) { panic("the server didn't stop cleanly") }
+  built_server.stop(server)
 }

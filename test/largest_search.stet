@@ -1,12 +1,8 @@
 // Has the built server choose among the most steps that it allows, in the shape that takes longest:
 // 200 stations of 50 steps, where each step can follow all those at nearer stations. That has to
 // take under ten seconds.
-import exec
-import json { Json }
-import settings
-import tasks
 import time
-import web
+import ./built_server { Passage, Run, upload }
 
 const station_count = 200
 const steps_per_station = 50
@@ -31,48 +27,22 @@ fn log_of(station: Int) -> Text {
 }
 
 fn plan() -> Text {
-  stations = List.filled_by(station_count, i => {
-    json.object()
-      .put("name", "s{i}")
-      .put("distance_m", 1000 * i)
-      .put("threshold_mbar", 100)
-      .finish()
-  })
-
-  `{"title":"busiest","speed_m_per_s":{"min":0,"max":3},"window_samples":1,"hold_samples":1,`
+  members = `"title":"busiest","speed_m_per_s":{"min":0,"max":3},"expected_speed_m_per_s":1,`
     + `"launch":{"earliest":"1970-01-01T00:00:00Z","latest":"1970-01-01T01:00:00Z"},`
-    + "\"expected_speed_m_per_s\":1,\"stations\":[{stations.join(",")}]}"
+    + `"window_samples":1,"hold_samples":1`
+  built_server.plan_of(members, station_count, 1000)
 }
 
-data Joined is Json { token: Text }
-data Run is Json { id: Text, status: Text, report: Report? }
-data Report { passages: List<Passage> }
-data Passage { at: Moment, doubtful: Bool, other_times: List<Moment> }
-
 fn main() {
-  program = settings.program("PROGRAM") else panic("PROGRAM isn't set")
-  options = exec.Start { output: :pipe, overrides: exec.any_environment() }
-  :started(server) = exec.start(program, options) else panic("the server didn't start")
-  if Exec.stream(server, :output)?.next() is none { panic("the server didn't start") }
-
-  url = settings.url("URL") else panic("URL isn't set")
-  var api = web.Client { site: web.site(url), timeout: 2m }
-  token = api.post_json<Joined>("/join", `{"name":"ann","password":"a long password"}`).token
-  api.auth = web.bearer_from_secret(copy token, url)
-  var run = api.post_json<Run>("/runs", plan())
-  for station in 0..station_count {
-    request = web.Request { method: "PUT", body: :bytes("text/csv", log_of(station)) }
-    _ = api.request("/runs/{run.id}/logs/s{station}", request)
-  }
+  server = built_server.start()
+  api = built_server.join("ann")
+  run = api.post_json<Run>("/runs", plan())
+  for station in 0..station_count { upload(api, run.id, station, log_of(station)) }
 
   deadline = Clock.monotonic() + 10s
   _ = api.post("/runs/{run.id}/start", :empty)
-  while run.status is "draft" | "queued" and Clock.monotonic() < deadline {
-    _ = tasks.sleep(100ms)
-    run = api.get_json<Run>("/runs/{run.id}")
-  }
-
-  report = run.report else panic("the run has no report after ten seconds")
+  report = built_server.report_by(deadline, api, run.id)
+    else panic("the run has no report after ten seconds")
   expected = List.filled_by(station_count, station => Passage {
     at: step_at(station, pigs_step),
     doubtful: true,
@@ -80,5 +50,5 @@ fn main() {
   })
 
   if report.passages != expected { panic("the passages are wrong") }
-  if exec.stop(server, :term, 10s) is not :exited(0) { panic("the server didn't stop cleanly") }
+  built_server.stop(server)
 }
