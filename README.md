@@ -1,36 +1,54 @@
 # Pig Run Replay Service
 
-An HTTP service that replays the pressure logs from a pipeline's stations, to find where and when a
-pig passed. An operator creates a run, uploads each station's log and starts it. A background job
-then reports the passages, the speed on each segment and the stations where the pig went unseen.
-The control room watches the reports arrive.
+Pipeline operators send cleaning and inspection pigs down their lines, and afterward need to know where
+each one passed. A pig that passes a station makes a step in the differential pressure across it. This
+HTTP service replays the stations' pressure logs to find those steps.
 
-## Running it
+An operator creates a run, uploads each station's log and starts the run. A background job then reports
+the passages, the speed on each segment between them, and the stations where the pig went unseen. The
+control room watches every operator's reports arrive.
+
+## A first replay
+
+Build the server and start it. It listens on 127.0.0.1:8080, and keeps its data in the folder data/.
 
     stet build
     CONTROL_ROOM_NAME=control CONTROL_ROOM_PASSWORD='a long passphrase' tmp/main
 
-It listens on `HOST` and `PORT` (127.0.0.1:8080), and keeps its data in the folder `DATA` (data).
+A run begins with a *plan*, which describes the line and says what counts as the pig. This one is
+sample/plan.json:
 
-At each start that has both `CONTROL_ROOM_` settings, they decide who the control room is. **To withdraw
-a password, restart with a new one,** which also ends the account's tokens. A new name shuts out every
-earlier control room, and keeps its runs. A later start may name it again. If the name is an operator's,
-or joining would refuse the name or the password, the server says which setting is wrong and doesn't
-start. A start without both settings changes no account.
+    {
+      "title": "North line, cleaning pig",
+      "speed_m_per_s": {"min": 0.5, "max": 5},
+      "window_samples": 3,
+      "hold_samples": 2,
+      "stations": [
+        {"name": "launcher", "distance_m": 0, "threshold_mbar": 100},
+        {"name": "valve", "distance_m": 600, "threshold_mbar": 100},
+        {"name": "receiver", "distance_m": 1350, "threshold_mbar": 100}
+      ]
+    }
 
-**On any shared network, set `JOIN_CODE`,** or anyone who can reach the service can join, and fill its
-memory or its disk. Choose a random code of at least 16 characters. With a shorter or an empty one,
-the server doesn't start. `POST /join` then needs the header `Join-Code` with exactly that value, and
-otherwise gets 403. Existing accounts never need the code, so it can be changed at any restart.
+It has three stations, and gives each one's distance from the launcher. At each of them, a step is a
+rise of at least 100 mbar from the mean of three samples to the mean of the next three, and the rise has
+to hold for two samples. A step is a passage only if the pig could have come from the previous passage
+at 0.5 to 5 m/s.
 
-**Give the server 512 MB of memory, plus twice what its runs take.** Every run is kept in memory, apart
-from its logs. Allow 2 KB for each run and 1 KB for each of its stations, so 1 GB suits 10,000 runs
-of 20 stations. The limit is `STET_MEMORY`, as in `STET_MEMORY=1G`, or else the container's or the
-machine's. With too little, a run is retried for about half a minute, and then fails with "memory" in
-its `problem`. At 64 MB, that happens to any run with a 32 MiB log. Once the runs fill three quarters of
-the limit, requests that add data get 507.
+Each station also needs a *log*, which is CSV with these three columns. Its times are in RFC 3339 and
+increase strictly, and its pressures are whole numbers. The differential is upstream less downstream, so
+these first rows of sample/launcher.csv have a rise of about 300 mbar at 06:03:
 
-In another terminal, replay the run in sample/:
+    time,upstream_mbar,downstream_mbar
+    2027-01-07T06:00:00Z,42050,42000
+    2027-01-07T06:01:00Z,42052,42000
+    2027-01-07T06:02:00Z,42054,42000
+    2027-01-07T06:03:00Z,42351,42000
+    2027-01-07T06:04:00Z,42353,42000
+    2027-01-07T06:05:00Z,42350,42000
+
+In another terminal, join as an operator, create the run, upload its logs and start it. This needs curl
+and Python.
 
     api=127.0.0.1:8080
     field() { python3 -c "import json, sys; print(json.load(sys.stdin)['$1'])"; }
@@ -45,47 +63,41 @@ In another terminal, replay the run in sample/:
     sleep 1
     curl -s $run -H "$auth"
 
-The reply has `"status":"finished"` and this report. The spike at the valve didn't hold.
+The last reply has `"status":"finished"` and this `report`. The valve's log has only a spike of one
+sample, which didn't hold, so the pig went unseen there.
 
     {"passages": [{"station":"launcher","distance_m":0,"at":"2027-01-07T06:03:00.000Z"},
                   {"station":"receiver","distance_m":1350,"at":"2027-01-07T06:12:00.000Z"}],
      "segments": [{"from":"launcher","to":"receiver","speed_m_per_s":2.500}],
      "unseen":   [{"station":"valve","distance_m":600,"steps_rejected":0}]}
 
-The control room listens to /events, and reads the new results at each event:
+The control room reads /results for the runs that have ended, and listens to /events to learn when there
+are more. The last command goes on until you stop it.
 
     token=$(curl -s $api/login --json '{"name":"control","password":"a long passphrase"}' | field token)
     curl -s $api/results -H "Authorization: Bearer $token"
     curl -sN $api/events -H "Authorization: Bearer $token"
 
-## Routes
+## What counts as a step
 
-| Route | What it does |
-|-|-|
-| `POST /join`, `POST /login`, `POST /logout`, `DELETE /me` | Accounts. Leaving deletes the operator's runs |
-| `POST /runs` | Creates a `draft` run from a plan like sample/plan.json |
-| `PUT /runs/:id/logs/:station` | Uploads or replaces a log. `GET` downloads it |
-| `POST /runs/:id/start` | Makes the run `queued`, once it has no `missing_logs` |
-| `GET /runs/:id` | The run, with a `report` if it's `finished`, or a `problem` if it has `failed` |
-| `GET /runs?limit=&from=` | Lists runs, newest first. Pass the reply's `next` as `from` |
-| `DELETE /runs/:id` | Deletes the run and its logs |
-| `GET /events` | Sends the server-sent event `changed` at once, and again when a run finishes or fails |
-| `GET /results?after=` | Up to 20 such runs, whole, in the order that they ended. Pass the reply's `position` as `after`, until there are no more. An `after` that's neither empty nor in a position's form gets 400 |
-| `GET /healthz` | Says that the server is up |
+A sample is *raised* if all of these are true. The window before it is the `window_samples` samples
+that come just before it, and the threshold is its station's `threshold_mbar`.
 
-Each reply about a run has its `operator`, which is an account's id, and that account's
-`operator_name`, unless they have left.
+- The mean of the `window_samples` samples from it on is at least the threshold above the mean of the
+  window before it.
+- So is each of the `hold_samples` samples from it on.
+- It's at least the threshold above more than half of the samples in the window before it.
 
-A log is CSV with the columns `time` (RFC 3339, strictly increasing), `upstream_mbar` and
-`downstream_mbar` (whole numbers). The differential is upstream less downstream. A sample is raised
-if the mean of the `window_samples` from it on, and each of the `hold_samples` from it on, is at
-least `threshold_mbar` above the mean of the `window_samples` before it. It also has to be at least the
-threshold above more than half of those earlier samples. A raised sample is a step only if none of the
-`window_samples` just before it is raised. The first window's samples can't be tested and are never
-steps, but the last of them counts as raised if it's at least the threshold above their mean, and above
-more than half of them by as much.
+A raised sample is a *step* if no sample in the window before it is raised. The samples of a log's first
+window can't be tested and are never steps, but the last of them counts as raised if it's at least the
+threshold above their mean, and above more than half of them by as much.
 
-**So a pig that closely follows another rise is missed.** That happens if fewer than
+The rule can miss a pig, or take something else for one, and the report gives no warning of that.
+
+**A slow rise needs a longer window.** With a threshold of 100, a rise of 300 mbar that's spread over ten
+samples is no step for a window of 4. A window of 60 finds it.
+
+**A pig that closely follows another rise is missed.** That happens if fewer than
 `window_samples` samples lie between the other rise's last raised sample and the pig's first. A
 sharp rise stays raised for up to half a window, so one that came a window and a half or more before
 the pig doesn't hide it.
@@ -94,11 +106,12 @@ the pig doesn't hide it.
 no step. A longer one, or any dip with a window of 1, can't be told from a real fall and rise. So choose
 a window of at least twice as many samples as a gauge may drop out for.
 
+**A step across a gap in a log gets the time when logging resumed.** Windows count samples, however far
+apart they are. If a logger was off from 06:01 to 09:01 and the differential is higher afterward, the
+step is at 09:01.
+
 A row in a leap second (23:59:60 UTC on June 30 or December 31) is left out, in whatever zone it's
 written. Its cells still have to be valid, and its line still counts in a `problem`.
-
-A run has up to 200 stations and 1 GiB of logs, each of up to 32 MiB. A window or a hold is 1 to
-1,000 samples. An operator may keep 10,000 runs, 100,000 logs and 64 GiB.
 
 ## Telling the pig from a pump
 
@@ -151,6 +164,55 @@ in true time too.** The log itself isn't changed, and is downloaded as it was up
 
 If any time in a log would be outside the years 0 to 9999 once it's corrected, the run fails, and its
 `problem` names the station.
+
+## Routes
+
+Joining and logging in each take a `name` and a `password`, and return a `token`. Every other route but
+/healthz needs it, in the header `Authorization: Bearer TOKEN`.
+
+| Route | What it does |
+|-|-|
+| `POST /join` | Makes an operator's account, and logs in to it |
+| `POST /login`, `POST /logout` | Gives a new token, or ends the one that's sent |
+| `DELETE /me` | Deletes the account and its runs |
+| `POST /runs` | Creates a `draft` run from a plan like sample/plan.json |
+| `PUT /runs/:id/logs/:station` | Uploads or replaces a log. `GET` downloads it |
+| `POST /runs/:id/start` | Makes the run `queued`, once it has no `missing_logs` |
+| `GET /runs/:id` | The run, with a `report` if it's `finished`, or a `problem` if it has `failed` |
+| `GET /runs?limit=&from=` | Lists runs, newest first. Pass the reply's `next` as `from` |
+| `DELETE /runs/:id` | Deletes the run and its logs |
+| `GET /events` | Sends the server-sent event `changed` at once, and again when a run finishes or fails |
+| `GET /results?after=` | Up to 20 such runs, whole, in the order that they ended. Pass the reply's `position` as `after`, until there are no more. An `after` that's neither empty nor in a position's form gets 400 |
+| `GET /healthz` | Says that the server is up |
+
+Each reply about a run has its `operator`, which is an account's id, and that account's
+`operator_name`, unless they have left.
+
+## Running a server
+
+The server listens on `HOST` and `PORT`, which are 127.0.0.1 and 8080 unless you set them. It keeps its
+data in the folder that `DATA` names, or else in data/.
+
+**On any shared network, set `JOIN_CODE`,** or anyone who can reach the service can join, and fill its
+memory or its disk. Choose a random code of at least 16 characters. With a shorter or an empty one,
+the server doesn't start. `POST /join` then needs the header `Join-Code` with exactly that value, and
+otherwise gets 403. Existing accounts never need the code, so it can be changed at any restart.
+
+At each start that has both `CONTROL_ROOM_NAME` and `CONTROL_ROOM_PASSWORD`, they decide who the control
+room is. **To withdraw its password, restart with a new one,** which also ends the account's tokens. A
+new name shuts out every earlier control room, and keeps its runs. A later start may name it again. If
+the name is an operator's, or joining would refuse the name or the password, the server says which
+setting is wrong and doesn't start. A start without both settings changes no account.
+
+**Give the server 512 MB of memory, plus twice what its runs take.** Every run is kept in memory, apart
+from its logs. Allow 2 KB for each run and 1 KB for each of its stations, so 1 GB suits 10,000 runs
+of 20 stations. The limit is `STET_MEMORY`, as in `STET_MEMORY=1G`, or else the container's or the
+machine's. With too little, a run is retried for about half a minute, and then fails with "memory" in
+its `problem`. At 64 MB, that happens to any run with a 32 MiB log. Once the runs fill three quarters of
+the limit, requests that add data get 507.
+
+A run has up to 200 stations and 1 GiB of logs, each of up to 32 MiB. A window or a hold is 1 to
+1,000 samples. An operator may keep 10,000 runs, 100,000 logs and 64 GiB.
 
 ## What's proved
 The proofs are about calls that return, and trust Stet's libraries, such as the store.
