@@ -127,7 +127,7 @@ and they may be equal. A step at 0 m is *in reach* if it's between them, ends in
 on is in reach if a pig that left between them would get there then, at a speed within the bounds.
 Only a step in reach can be a passage. Without `launch`, every step is in reach.
 
-**`expected_speed_m_per_s`** has up to three decimals, and is above 0 and within the bounds. A *track*
+**`expected_speed_m_per_s`** says about how fast the pig went, which must be within the bounds. A *track*
 is any choice of steps in reach in which each is farther and later than the one before, at a speed
 within the bounds. It may skip any station. The *longest* tracks have the most passages, and the
 report is the one of those with the least total miss. A segment's miss is how far its time is from
@@ -141,14 +141,11 @@ decides: the nearer station wins, and then the earlier time. Each passage then h
 **A false step that lengthens the track is taken, and needn't be marked.** So at a station that
 missed the pig, a pump that starts at a plausible time is reported with `"doubtful":false`.
 
-With an expected speed, a run may have 10,000 steps in reach, over all its stations. With more it
-fails, and its `problem` names the station that has the most. Without that speed, there's no limit.
-
 ## A logger whose clock is off
 
 A station may have `clock_ahead_s`, which is how many seconds its logger's clock is ahead of the true
-time. It's a whole number from -86400 to 86400, and anything else gets 400. If it's left out or null,
-the clock is right, and the run's `plan` doesn't show the field.
+time, by up to a day either way. If it's left out or null, the clock is right, and the run's `plan`
+doesn't show the field.
 
     {"name": "valve", "distance_m": 1200, "threshold_mbar": 100, "clock_ahead_s": 120}
 
@@ -174,7 +171,7 @@ Joining and logging in each take a `name` and a `password`, and return a `token`
 |-|-|
 | `POST /join` | Makes an operator's account, and logs in to it |
 | `POST /login`, `POST /logout` | Gives a new token, or ends the one that's sent |
-| `DELETE /me` | Deletes the account and its runs |
+| `DELETE /me` | Deletes the account and its runs. From ten minutes after the login, it needs the `password` too |
 | `POST /runs` | Creates a `draft` run from a plan like sample/plan.json |
 | `PUT /runs/:id/logs/:station` | Uploads or replaces a log. `GET` downloads it |
 | `POST /runs/:id/start` | Makes the run `queued`, once it has no `missing_logs` |
@@ -187,6 +184,38 @@ Joining and logging in each take a `name` and a `password`, and return a `token`
 
 Each reply about a run has its `operator`, which is an account's id, and that account's
 `operator_name`, unless they have left.
+
+## Limits
+
+Each range includes its ends. A plan that's outside one of these gets 400, with a message that names the
+field.
+
+| In a plan | Limit |
+|-|-|
+| `title` | 1 to 200 bytes of UTF-8, in which `é` takes two |
+| `min` and `max` in `speed_m_per_s` | 0 to 1,000, with up to three decimals |
+| `expected_speed_m_per_s` | Above 0 and within those bounds, with up to three decimals |
+| `window_samples`, `hold_samples` | 1 to 1,000 |
+| `stations` | 1 to 200, of which no two share a name or a distance |
+| A station's `name` | 1 to 64 ASCII letters, digits, `-` or `_` |
+| `distance_m` | 0 to 20,000,000, in whole metres |
+| `threshold_mbar` | 1 to 10,000,000, in whole millibars |
+| `clock_ahead_s` | -86,400 to 86,400, in whole seconds |
+
+| Elsewhere | Limit | Past the limit |
+|-|-|-|
+| A request's body, apart from a log | 64 KiB | It gets 413 |
+| A log | 32 MiB | The upload gets 413 |
+| A log's columns | 1,000 | The run fails, with "too many cells" in its `problem` |
+| A pressure | 10,000,000 mbar either way | The run fails, and names the line |
+| A run's logs together | 1 GiB | The upload gets 409 |
+| A run's steps in reach, only if it has an expected speed | 10,000 over all its stations | The run fails, and names the station that has the most |
+| An operator's runs | 10,000 | A new one gets 409 |
+| An operator's logs | 100,000 | The upload gets 507, with `too_many_files` |
+| An operator's logs together | 64 GiB | The upload gets 403, with `over_quota` |
+| The `limit` of `GET /runs` | 1 to 200, and 50 if it's left out | It gets 400 |
+| An account's tokens, even the control room's | 20 | A login ends the one that has gone unused the longest |
+| A token's age | 30 days | It gets 401 |
 
 ## Running a server
 
@@ -211,8 +240,15 @@ machine's. With too little, a run is retried for about half a minute, and then f
 its `problem`. At 64 MB, that happens to any run with a 32 MiB log. Once the runs fill three quarters of
 the limit, requests that add data get 507.
 
-A run has up to 200 stations and 1 GiB of logs, each of up to 32 MiB. A window or a hold is 1 to
-1,000 samples. An operator may keep 10,000 runs, 100,000 logs and 64 GiB.
+**To back up the data, stop the server and copy its whole folder,** which has the accounts, the runs and
+the logs. Stop it with Ctrl-C or SIGTERM, and wait until it has exited. Queued runs carry on at the next
+start. Keep the copy on another machine.
+
+    cp -a data ../data-backup
+
+To restore it, start the server with `DATA` naming a copy of the backup. Set `DATA_THERE=1` too, so that
+a wrong path stops the server, which would otherwise start with no data. The server can't tell that
+you've made such a copy, so its log still says that it knows of no backup.
 
 ## What's proved
 The proofs are about calls that return, and trust Stet's libraries, such as the store.
@@ -282,6 +318,7 @@ give away through a count or a position.
 Besides the parts that are named above:
 - A clean rise is reported at its own sample or not at all. A noisy one is reported at its own
   sample if it clears the threshold by more than its noise, and has a whole window before it.
+- A slow rise is found only by a longer window, and a step across a gap has the time after the gap.
 - With an expected speed, the passages, `doubtful` and `other_times` agree with a model that lists
   every track, on short lines with many ties.
 - A bad `launch`, expected speed or `clock_ahead_s` is refused by name.
@@ -307,6 +344,5 @@ Besides the parts that are named above:
 - An operator who leaves takes their runs and logs with them.
 
 ## What's checked at run time
-The limits on sizes and counts. Tests go just past those on stations, on a log's size, on a run's
-logs, on its steps in reach and on an operator's runs. None reaches an operator's 100,000 logs or
-64 GiB.
+The limits are checked as the server runs. Tests go just past each of them, except for those on a speed,
+a request's body, a token's age, and an operator's 100,000 logs and 64 GiB.
