@@ -2,90 +2,85 @@
 
 ## Rules that must always hold
 1. A pig never goes backward: accepted passages increase strictly in both distance and time.
-2. The speed between two consecutive passages is within the bounds that I declared for the run.
-3. A step is reported only where the mean after it is at least my threshold above the mean before
-   it, and the rise holds for the number of samples that I set.
-4. Each of my stations is in the report exactly once, with one passage or as unseen.
-5. A run that I started gets its report even if the server restarts, and the report never changes.
-6. Another operator's backlog doesn't hold up my run.
-7. No other operator can see or change my runs.
-8. No step comes within `window_samples` samples after a raised sample.
-9. While a join code is set, nobody gets a new operator's account without it.
-10. A run is never shown under another account's name.
-11. With an expected speed, no track has more passages than the report, and none with as many has a
-    smaller miss.
-12. A passage marked `"doubtful":false` is in every longest track.
-13. No passage is out of reach of my launch.
-14. A passage's time, plus its station's `clock_ahead_s`, is the time of a step in that station's log.
-15. A run that I started finishes or fails with no restart, even when memory runs short.
-16. A log has no step if, apart from one dip of at most half a window, its samples span less than the
-    threshold.
-17. Once the control room's name or password is replaced, the old login and its tokens see nothing.
+2. The speed between two consecutive passages is within the bounds that I declared for the run, and no
+   passage is out of reach of my launch.
+3. A step is reported only where the mean after it is at least my threshold above the mean before it,
+   the rise holds for the number of samples that I set, and no sample in the window before it is raised.
+4. A log has no step if, apart from one dip of at most half a window, its samples span less than the
+   threshold.
+5. A passage's time, plus its station's `clock_ahead_s`, is the time of a step in that station's log.
+6. Each of my stations is in the report exactly once, with one passage or as unseen.
+7. With an expected speed, no track has more passages than the report, and none with as many has a
+   smaller miss. A passage marked `"doubtful":false` is in every longest track.
+8. A run that I started finishes or fails without needing a restart, even when memory runs short. A
+   restart doesn't cost it its report, and the report never changes.
+9. Another operator's backlog doesn't hold up my run.
+10. No other operator can see or change my runs, and they're never shown under another account's name.
+11. While a join code is set, nobody gets a new operator's account without it.
+12. Once the control room's name or password is replaced, the old login and its tokens see nothing.
 
 ## Other rules
-- Distances are whole metres, and two stations of a run can't share a distance or a name.
-- Speed bounds have up to three decimals, and include their ends. A speed is tested exactly, and is
-  then shown to the nearest 0.001 m/s, with halves rounded up.
-- A rise of exactly the threshold is a step. A sample is in the window after it, so a passage has
-  the time of its first raised sample.
-- Only a rise in the differential is a step. It needs a whole window of samples on each side, so one
-  at the very start or end of a log is missed.
+
+### Logs
+- A log is parsed by the job, and not as it's uploaded. One bad row fails the run, whose `problem`
+  names the station and the line.
+- A station whose logger was off needs a log with only the header, and is reported unseen.
+- A log's other columns are ignored, but the whole log has to be UTF-8. Two columns can't have the
+  same name, though several may have none.
+- A log's last row needs no line end, so a file that was cut in the middle of its last number is read
+  as it stands.
+- A log's times are kept to the microsecond. Finer digits are dropped, so two samples in the same
+  microsecond fail the run.
+- A time that's written outside the years 0 to 9999 in UTC fails the run, even if its station's
+  `clock_ahead_s` would bring it inside them.
+- A row at 23:59:60 UTC fails the run if it's on any day but June 30 or December 31, or if it's on the
+  last day of 9999.
+
+### Steps and passages
+- A step needs a whole window of samples on each side, so one at the very end of a log is missed.
 - A rise inside a log's first window is known only by that window's last sample. If noise takes that
   one under the threshold, the rise can be reported up to a window late.
-- A run is replayed by the rule for steps that the server has when its job runs, even if it was
-  queued before an upgrade.
-- A log's times are kept to the microsecond. Finer digits are dropped, so two samples in the same
-  microsecond fail the run. So does a time that's outside the years 0 to 9999 in UTC, either as it's
-  written or once it's corrected, whether or not it's a step's.
-- Passages are chosen by their true times, so the speed bounds, a launch's reach and a track's miss
-  all go by those. A launch's own times are taken as true, whatever the launcher's clock says.
-- A log's other columns are ignored, but the whole log has to be UTF-8. Two columns can't have the
-  same name, though any number may have none. Its last row needs no line end, so a file that was cut
-  in the middle of its last number is read as it stands.
-- A row at 23:59:60 UTC on any day but June 30 or December 31, or on the last day of 9999, isn't a
-  valid time, and fails the run.
-- Windows count samples, whatever the gaps in time between them.
-- Without an expected speed, the earliest step in reach that fits is the passage, and the choice is
-  never revisited. The first passage has nothing to follow, so it's the earliest step in reach at the
-  nearest station that has one. If that was really a pump starting, later stations may be reported
-  unseen, and the operator has to make a new run with a `launch` or an expected speed.
+- Speed bounds include their ends.
+- Without an expected speed, the first passage is the earliest step in reach at the nearest station that
+  has one, and no choice is ever revisited. If that step was really a pump starting, later stations may
+  be reported unseen.
 - After an unseen station, a passage follows the last one that was accepted.
-- An unseen station's `steps_rejected` counts all its steps, in reach or not.
 - A launch's times are cut to the microsecond, like a log's, before they're compared with each other
   or with a step. The plan shows them in UTC. The pig may have left at any instant between them, even
   one that falls between two microseconds.
+- A launch isn't a passage, and the way from 0 m to the first passage adds nothing to a track's miss.
 - A `launch` or an `expected_speed_m_per_s` that's null counts as left out.
-- A launch only decides which steps are in reach. It isn't a passage, and the way from 0 m to the
-  first passage adds nothing to a track's miss.
 - With an expected speed, an unseen station says nothing of doubt, even if one of its steps is in a
   longest track.
-- A run with too many steps in reach only fails once all its logs have been read, so that an
-  unreadable one is reported first.
-- A station whose logger was off needs a log with only the header, and is reported unseen.
-- A log is parsed by the job, and not as it's uploaded. One bad row fails the run, whose `problem`
-  names the station and the line. A failed run's logs can be replaced, and it can be started again.
-- A plan can't be edited, and a finished run can't be started again. Other settings take a new run.
-- One operator may have all four workers. A job isn't interrupted, so another's run may wait for one
-  that has begun.
+
+### Runs and their jobs
+- A plan can't be edited, and a finished run can't be started again, so other settings take a new run.
+  A failed run's logs can be replaced, and it can be started again. A run may be deleted in any status.
+- A run is replayed by the rule for steps that the server has when its job runs, even if it was
+  queued before an upgrade.
 - A run shows as `queued` while it's being replayed. If the disk is full, it stays queued until its
   report can be saved.
+- A run with too many steps in reach only fails once all its logs have been read, so that an
+  unreadable one is reported first.
 - If a log can't be read from the disk, or there's no memory for the replay or its report, it's tried
   up to 30 more times, a second or more apart. Then the run fails, and its `problem` gives the last
   try's trouble: the log to upload again, or the word "memory".
-- Only an operator's four oldest queued runs are tried, so four that are being retried hold up that
-  operator's later ones, and nobody else's.
-- A run may be deleted in any status.
+- One operator may have all four workers. Only their four oldest queued runs are tried, so four that are
+  being retried hold up that operator's later ones, and nobody else's.
 - After an operator leaves, their runs go a few at a time, so the control room may see some of them
-  for a little longer.
+  for a little longer. Their `operator_name` is then left out, and isn't sent as null.
+- A `POST /runs` that repeats an `idempotency-key` gets its first reply as it was, even after an upgrade.
+
+### Results and events
 - /results has the runs that have ended as they are now, so it leaves out one that has since been
   deleted or queued again. A `changed` event may then bring nothing new.
 - A position is 32 lower-case hex digits. Any `after` of that form is taken, even one that the service
   never gave.
 - An open /events stream outlasts a logout by up to 30 s. Its events carry nothing about a run.
-- There is one control room for the whole service. It sees every operator's runs, and changes none
-  of them.
+
+### Accounts
 - Someone else's run gets 404, as if it didn't exist. So does the control room if it tries to change
-  one.
+  an operator's run.
 - If the control room deletes its account, the next start with both settings makes a new one. Its name
   isn't reserved meanwhile, and if an operator takes it, the server won't start until
   `CONTROL_ROOM_NAME` is changed.
@@ -93,12 +88,9 @@
   had started still finishes.
 - Names that differ only in case are one account, so such a change to `CONTROL_ROOM_NAME` does nothing.
 - An empty `CONTROL_ROOM_NAME` counts as unset. With a name, an empty `CONTROL_ROOM_PASSWORD` is refused
-  like any other bad password.
+  like any other bad password, and an unset one stops a new server that has no accounts.
 - A join without the right code gets 403 before its name and password are looked at, and doesn't
   count toward its address's limit on sign-ups. Wrong guesses at the code aren't limited. A request
-  that's too large still gets 413 or 431, with or without the code.
+  that's too large gets 413 or 431, with or without the code.
 - `JOIN_CODE` is taken as it's written, and isn't trimmed. HTTP can't send a value that has a space
   at either end or a line break, so with such a code nobody can join.
-- Once an operator has left, `operator_name` is left out of their runs, and isn't sent as null.
-- A `POST /runs` that repeats an `idempotency-key` gets its first reply as it was, so one that a
-  version without `operator_name` answered still has none.
