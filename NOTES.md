@@ -25,10 +25,13 @@
 - A log is parsed by the job, and not as it's uploaded. One bad row fails the run, whose `problem`
   names the station and the line.
 - A station whose logger was off needs a log with only the header, and is reported unseen.
+- An upload ignores `If-Match` and `If-None-Match`, and replaces the log whatever its `ETag` is.
 - A log's other columns are ignored, but the whole log has to be UTF-8. Two columns can't have the
   same name, though several may have none.
 - A log's last row needs no line end, so a file that was cut in the middle of its last number is read
-  as it stands.
+  as it stands. With a window of 1, that can make a passage.
+- A cell that's just `"`, such as a ditto mark in an ignored column, opens a quoted cell, as CSV has it.
+  The next one closes it, and the rows between them are lost with no warning.
 - A log's times are kept to the microsecond. Finer digits are dropped, so two samples in the same
   microsecond fail the run.
 - A time that's written outside the years 0 to 9999 in UTC fails the run, even if its station's
@@ -87,6 +90,8 @@
 - A former control room's right password gets 403, and nobody can join under its name. A run that it
   had started still finishes.
 - Names that differ only in case are one account, so such a change to `CONTROL_ROOM_NAME` does nothing.
+  Names that only look alike, such as `ann` with a Latin or a Cyrillic first letter, are two accounts.
+  The control room can tell their runs apart by `operator`.
 - An empty `CONTROL_ROOM_NAME` counts as unset. With a name, an empty `CONTROL_ROOM_PASSWORD` is refused
   like any other bad password, and an unset one stops a new server that has no accounts.
 - A join without the right code gets 403 before its name and password are looked at, and doesn't

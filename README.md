@@ -250,6 +250,9 @@ To restore it, start the server with `DATA` naming a copy of the backup. Set `DA
 a wrong path stops the server, which would otherwise start with no data. The server can't tell that
 you've made such a copy, so its log still says that it knows of no backup.
 
+**Don't copy the folder of a server that's running or was killed.** If a file of its runs is cut short in
+such a copy, the server takes it as it stands, and starts without the latest ones.
+
 ## What's proved
 The proofs are about calls that return, and trust Stet's libraries, such as the store.
 
